@@ -1,0 +1,63 @@
+// Pitches as a composer spells them, such as C4, F#5 and Bb3. C4 is middle C.
+
+pub table Letter | semitones: u8 {
+  c              | 0
+  d              | 2
+  e              | 4
+  f              | 5
+  g              | 7
+  a              | 9
+  b              | 11
+}
+
+pub table Accidental | sign: Str | semitones: Int {
+  double_flat        | "bb"      | -2
+  flat               | "b"       | -1
+  natural            | ""        | 0
+  sharp              | "#"       | 1
+  double_sharp       | "##"      | 2
+}
+
+pub type Octave = Int where 0 <= it <= 9
+
+// A pitch as MIDI numbers it, whatever its spelling. Middle C is 60.
+pub type Number = u8
+
+pub data Pitch { letter: Letter, accidental: Accidental = :natural, octave: Octave }
+
+pub Pitch is Shown {
+  fn text(self) -> Text { "{@letter.name.upper_ascii()}{@accidental.sign}{@octave}" }
+}
+
+pub fn Pitch.number(self) -> Number {
+  u8(12 * (@octave + 1) + @letter.semitones + @accidental.semitones)
+}
+
+pub fn parse_letter(char: Char) -> Letter? { Letter.from_name("{char.lower_ascii()}") }
+
+pub fn parse(text: Str) -> Pitch? {
+  if text.size < 2 or not text.is_ascii() { return none }
+  letter = try parse_letter(Char(text[0]))
+  sign = text[1..text.size - 1]
+  accidental = try Accidental.all.first_where(each => each.sign == sign)
+  octave = try Octave.of(try text[text.size - 1].to_digit(10))
+  Pitch { letter, accidental, octave }
+}
+
+// Returns the natural with this letter that's closest on the staff, which is at most a fourth away.
+pub fn Pitch.nearest(self, letter: Letter) -> Pitch {
+  steps = Int(letter) - Int(@letter)
+  octaves = if steps > 3 { -1 } else if steps < -3 { 1 } else { 0 }
+  Pitch { letter, octave: Octave.of(@octave + octaves) else @octave }
+}
+
+// Returns none beyond a double sharp or a double flat.
+pub fn Pitch.altered(self, semitones: Int) -> Pitch? {
+  wanted = @accidental.semitones + semitones
+  Pitch { ..self, accidental: try Accidental.all.first_where(each => each.semitones == wanted) }
+}
+
+// Returns none beyond the lowest or the highest octave.
+pub fn Pitch.octaves_up(self, octaves: Int) -> Pitch? {
+  Pitch { ..self, octave: try Octave.of(@octave + octaves) }
+}
