@@ -1,0 +1,62 @@
+// Returns each part's melody, with the bar after each note.
+fn melodies(text: Str) -> Text {
+  parse(text, "untitled").parts
+    .map(each => {
+      "{each.instrument}: {each.notes.map(note => "{note.pitch}/{note.bar}").join(" ")}"
+    })
+    .join("; ")
+}
+
+test "a cue has its own title, or else the default" {
+  expect parse("\u{feff}Title: Act 1: Dawn \r\n# A comment\r\n\r\nFlute: C4", "a").title
+    == "Act 1: Dawn"
+  expect parse(each("", "title:", "Flute: C4"), "dawn").title == "dawn"
+}
+
+test "an instrument's lines are joined, and kept apart from the others'" {
+  expect melodies("Flute: C4 D4 | E4\nViolin II: G3\nFlute: | F4 |\nFlute: G4")
+    == "Flute: C4/1 D4/1 E4/2 F4/3 G4/4; Violin II: G3/1"
+}
+
+test "rests, empty bars and @ move the bar number on" {
+  expect melodies("Horn @0: G3 | r | | C4\nHorn @17: D4\nHorn @18: E4")
+    == "Horn: G3/0 C4/3 D4/17 E4/18"
+}
+
+test "a tied note counts once, in the bar where it's struck" {
+  expect melodies("Oboe: C4~ C4~ | C4 C4 F#4~\nOboe: Gb4 A4") == "Oboe: C4/1 C4/2 F#4/2 A4/3"
+}
+
+test "a tie doesn't reach another instrument" {
+  expect melodies("Oboe: C4~\nFlute: C4\nOboe: C4 D4") == "Oboe: C4/1 D4/2; Flute: C4/1"
+}
+
+test "a chord counts as its top note, unless that's held over" {
+  expect melodies("Harp: G4+C4+E4 C4+A4~ F4+A4") == "Harp: G4/1 A4/1"
+  expect melodies("Harp: C5~ C5~+E5 C5 C4~+D5 C4+D5") == "Harp: C5/1 E5/1 D5/1 D5/1"
+}
+
+test "a mistake is reported with its line" {
+  (text, line_number, problem) = each(
+    ("C4 D4", 1, Problem.no_instrument),
+    ("\n @3: C4", 2, Problem.no_instrument),
+    ("Flute: C4 H4", 1, Problem.not_a_note("H4")),
+    ("Flute: C4+", 1, Problem.not_a_note("C4+")),
+    ("Flute: C4~~ C4", 1, Problem.not_a_note("C4~~")),
+    ("Flute @-1: C4", 1, Problem.not_a_bar("-1")),
+    ("Flute @9223372036854775807: C4", 1, Problem.not_a_bar("9223372036854775807")),
+    ("Flute: C4 | D4\nFlute @2: C4", 2, Problem.bar_already_passed(2)),
+    ("title: A\ntitle: B", 2, Problem.second_title),
+  )
+  expect parse(text, "") fails Error { line_number, problem }
+}
+
+test "a tie has to lead to the same pitch" {
+  rest = each("", " D4", " r C4", " | | C4", "\nOboe @5: C4", "\nFlute: C4")
+  tied = Pitch { letter: :c, octave: 4 }
+  expect parse("Oboe: C4~{rest}", "") fails Error { line_number: 1, problem: :loose_tie(tied) }
+}
+
+test "no text makes the reader panic" (head: Text, body: Text) {
+  _ = parse(each("{head}{body}", "{head}:{body}", "A @{head}: {body}"), "") catch _ {}
+}
