@@ -1,0 +1,160 @@
+// Finds where a melody fits one instrument's line of notes.
+//
+// It fills a table with a row for each tap and a cell for each note, which holds the fewest slips
+// with which that tap can land on that note. Only the intervals between notes are compared, so one
+// table covers every key.
+import ./query { Height, Query, Slips, most_slips }
+
+// A tap that lands on the right note. `slips` counts all of those before it.
+pub data Anchor { tap: Size, note: Size, slips: Slips }
+
+// The taps that aren't anchors are forgiven, and so are the notes between two anchors.
+pub data Fit { anchors: List<Anchor>, slips: Slips }
+
+// A cell of the table: a number of slips, or `out_of_reach`.
+type Cell = u8 where it <= most_slips + 1
+const out_of_reach: Cell = most_slips + 1
+
+// How far one anchor is after the one before it.
+type Stride = Int where 1 <= it <= most_slips + 1
+
+// One way to get from an anchor to the next.
+data Link {
+  notes: Stride,
+  // The note has to be from `low` to `high` semitones above the one that's `back` notes before it.
+  back: Stride,
+  low: i16,
+  high: i16,
+  // What the link adds, and the most slips that the earlier anchor may have.
+  slips: Slips,
+  budget: i8,
+} where back <= notes and budget + slips <= most_slips
+
+// Returns the fit with the fewest slips, or none if the melody doesn't fit.
+pub fn best(query: Query, line: [Height]) -> Fit? {
+  rows = fill_table(query, line)
+  var found: Ending? = none
+  for tap in reverse max(rows.size - 1 - most_slips, 0)..rows.size {
+    note = rows[tap].find(lowest(rows[tap])) else continue
+    ending = ending_at(query, rows, tap, note) else continue
+    if found is some(other) and other.slips <= ending.slips { continue }
+    found = ending
+  }
+
+  trace_back(query, line, rows, try found)
+}
+
+// The cell of a fit's last anchor, and the slips of the whole fit.
+data Ending { tap: Size, note: Size, slips: Slips }
+
+fn ending_at(query: Query, rows: [List<Cell>], tap: Size, note: Size) -> Ending? {
+  last_tap = rows.size - 1
+  slips = rows[tap][note] + last_tap - tap
+  if slips <= query.allowance(last_tap) { Ending { tap, note, slips } } else { none }
+}
+
+// Slips before the first anchor are taps that didn't fit. The first of some ups and downs has
+// nothing to be compared with, so it always fits.
+fn may_start_at(query: Query, tap: Size) -> Bool {
+  tap == 0 or (query.melody is :pitches(_) and tap <= query.allowance(tap - 1))
+}
+
+// Returns the link to `tap` from an anchor that's so many taps and notes before it.
+fn link_to(query: Query, tap: Size, taps: Stride, notes: Stride) -> Link {
+  require taps <= tap < query.tap_count()
+
+  slips = max(taps, notes) - 1
+  budget = i8(min(query.allowance(tap - 1) - (taps - 1), query.allowance(tap) - slips))
+  match query.melody {
+    :pitches(tapped) => {
+      rise = tapped[tap] - tapped[tap - taps]
+      Link { notes, back: notes, low: rise, high: rise, slips, budget }
+    }
+    :shape(directions) => {
+      (low, high) = match directions[tap - 1] {
+        :up => (i16(1), i16.max_value())
+        :down => (i16.min_value(), i16(-1))
+        :same => (i16(0), i16(0))
+      }
+
+      // An ornament isn't heard, so a direction leaps over it. A forgiven tap is heard.
+      Link { notes, back: if taps == 1 { notes } else { 1 }, low, high, slips, budget }
+    }
+  }
+}
+
+inline fn Link.reaches(self, source: [Cell], line: [Height], note: Size) -> Bool {
+  require @notes <= note < line.size, source.size == line.size
+
+  rise = line[note] - line[note - @back]
+  (@low <= rise) & (rise <= @high) & (i8(source[note - @notes]) <= @budget)
+}
+
+fn fill_table(query: Query, line: [Height]) -> List<List<Cell>> {
+  var rows = List<List<Cell>>()
+  for tap in 0..query.tap_count() { rows.push(next_row(query, line, rows)) }
+  rows
+}
+
+fn next_row(query: Query, line: [Height], rows: [List<Cell>]) -> List<Cell> {
+  tap = rows.size
+  var row = List.filled(line.size, if may_start_at(query, tap) { Cell(tap) } else { out_of_reach })
+  for taps in 1..min(tap, most_slips + 1) + 1 {
+    source = rows[tap - taps]
+    fewest = lowest(source)
+    for notes in 1..most_slips + 2 {
+      link = link_to(query, tap, taps, notes)
+      if fewest <= link.budget { follow(link, source, line, edit row) }
+    }
+  }
+
+  row
+}
+
+// Lowers each cell of `row` that this link reaches with fewer slips. Nearly all of a search's time
+// is spent here.
+simd fn follow(link: Link, source: [Cell], line: [Height], edit row: [Cell]) {
+  require source.size == line.size, row.size == line.size
+
+  for note in link.notes..line.size {
+    slips = source[note - link.notes] + u8(link.slips)
+    row[note] = min(row[note], if link.reaches(source, line, note) { slips } else { out_of_reach })
+  }
+}
+
+simd fn lowest(row: [Cell]) -> Cell {
+  var fewest = out_of_reach
+  for cell in row { fewest = min(fewest, cell) }
+  fewest
+}
+
+fn trace_back(query: Query, line: [Height], rows: [List<Cell>], ending: Ending) -> Fit {
+  var anchor = Anchor { tap: ending.tap, note: ending.note, slips: rows[ending.tap][ending.note] }
+  var anchors: List<Anchor> = [anchor]
+  while anchor_before(query, line, rows, anchor) is some(earlier) {
+    anchors.insert(0, earlier)
+    anchor = earlier
+  }
+
+  if not (may_start_at(query, anchor.tap) and anchor.slips == anchor.tap) {
+    panic("a cell that no link reaches is the start of a fit")
+  }
+
+  Fit { anchors, slips: ending.slips }
+}
+
+// Of two links that are as good, it takes the one that forgives fewer taps.
+fn anchor_before(query: Query, line: [Height], rows: [List<Cell>], anchor: Anchor) -> Anchor? {
+  for taps in 1..min(anchor.tap, most_slips + 1) + 1 {
+    source = rows[anchor.tap - taps]
+    for notes in 1..min(anchor.note, most_slips + 1) + 1 {
+      link = link_to(query, anchor.tap, taps, notes)
+      slips = source[anchor.note - notes]
+      if link.reaches(source, line, anchor.note) and slips + link.slips == anchor.slips {
+        return Anchor { tap: anchor.tap - taps, note: anchor.note - notes, slips }
+      }
+    }
+  }
+
+  none
+}

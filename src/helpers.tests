@@ -1,0 +1,41 @@
+// Short ways to write melodies in tests.
+import ./pitch { Pitch }
+import ./query { Direction, Forgiveness, Height, Query }
+
+pub fn pitches(names: Str) -> List<Pitch> {
+  names.words().map(name => pitch.parse(name) else panic("{name} isn't a pitch"))
+}
+
+pub fn line_of(names: Str) -> List<Height> { query.heights(pitches(names)) }
+
+pub fn by_pitch(names: Str, forgiveness: Forgiveness = :a_few) -> Query {
+  Query { melody: :pitches(line_of(names)), forgiveness }
+}
+
+// Takes a letter for each direction: u, d or s.
+pub fn by_shape(letters: Str, forgiveness: Forgiveness = :a_few) -> Query {
+  directions = letters.bytes.map(letter => match letter {
+    'u' => Direction.up
+    'd' => Direction.down
+    else => Direction.same
+  })
+
+  Query { melody: :shape(directions), forgiveness }
+}
+
+// With only five heights, generated melodies often come close to each other.
+pub type Low = i16 where 0 <= it <= 4
+
+pub data Case { is_shape: Bool, taps: List<Low>, notes: List<Low>, forgiveness: Forgiveness }
+  where 1 <= taps.size <= 13 and notes.size <= 16
+
+pub fn Case.query(self) -> Query {
+  if not @is_shape {
+    return Query { melody: :pitches(@taps.map(tap => Height(tap))), forgiveness: @forgiveness }
+  }
+
+  directions = @taps[1..].map(tap => Direction.all[tap % 3])
+  Query { melody: :shape(directions), forgiveness: @forgiveness }
+}
+
+pub fn Case.line(self) -> List<Height> { @notes.map(note => Height(note)) }
