@@ -1,0 +1,46 @@
+import ./helpers { Case, by_pitch, by_shape, line_of }
+import ./query { Query }
+
+// Returns the first letter of each mark, or a dot for a note that fits.
+fn marks(query: Query, names: Str) -> Text {
+  line = line_of(names)
+  found = fit.best(query, line) else panic("no fit")
+  columns(found, query.tap_count(), line.size)
+    .map(column => if column.mark is :fits { "." } else { column.mark.name[..1] })
+    .join("")
+}
+
+const theme = "D4 A4 G4 F4 E4 F4 G4 C5 A4 D4"
+
+test "each kind of slip gets its own mark" {
+  expect marks(by_pitch(theme), "C3 {theme} C3") == ".........."
+  expect marks(by_pitch(theme), "D4 B4 G4 F4 E4 G4 C5 B4 A4 D4") == ".w...m..o.."
+  expect marks(by_shape("susd"), "C4 D4 C4 G4 G4 E4") == ".o...."
+}
+
+test "a tap beyond either end of the cue is missing, and not wrong" {
+  expect marks(by_pitch(theme), "A4 G4 F4 E4 F4 G4 C5 C3") == "m.......wm"
+  expect marks(by_pitch(theme, :plenty), "C3 G4 F4 E4 F4 G4 C5 A4 D4") == "mw........"
+}
+
+test "the marks cover every tap and a run of notes, and there's one for each slip" (case: Case) {
+  found = fit.best(case.query(), case.line()) else return
+  laid = columns(found, case.taps.size, case.notes.size)
+  taps = laid.filter(column => column.mark is not :ornament).map(column => column.tap)
+  notes = laid.filter(column => column.mark is not :missing).map(column => column.note)
+  expect taps == List.filled_by(case.taps.size, at => Size(at))
+  expect notes == List.filled_by(notes.size, at => Size(notes[0] + at))
+  expect notes[0] + notes.size <= case.notes.size
+  expect laid.count(column => column.mark is not :fits) == found.slips
+}
+
+test "a pitch is marked wrong only if it is" (case: Case) {
+  if case.is_shape { return }
+  found = fit.best(case.query(), case.line()) else return
+  shift = case.notes[found.anchors[0].note] - case.taps[found.anchors[0].tap]
+  for column in columns(found, case.taps.size, case.notes.size) {
+    if column.mark is :fits | :wrong {
+      expect (case.notes[column.note] == case.taps[column.tap] + shift) == (column.mark is :fits)
+    }
+  }
+}
