@@ -1,0 +1,71 @@
+import ./helpers { Case, Low, by_pitch, by_shape }
+import ./pitch { Pitch }
+
+fn library_of(texts: [Str]) -> Library {
+  Library.new(texts.map(text => cue.parse(text, "") catch _ { panic("can't read {text}") }))
+}
+
+// Returns the title, the instrument and the slips of each match.
+fn ranking(library: Library, wanted: Query) -> List<Text> {
+  library.search(wanted).map(found => {
+    music = library.cues[found.cue]
+    "{music.title} {music.parts[found.part].instrument} {found.fit.slips}"
+  })
+}
+
+test "exact matches come first, and equal ones are in order of title" {
+  library = library_of([
+    "title: Zenith\nFlute: C4 G4 F4 E4 C5",
+    "title: Abyss\nFlute: C4 G4 F4 Eb4 C5",
+    "title: Drone\nFlute: C4 C4 C4 C4 C4",
+    "title: march\nFlute: C4 G4 F4 Eb4 C5\nTuba: F1 C2 Bb1 A1 F2",
+  ])
+  expect ranking(library, by_pitch("D4 A4 G4 F#4 D5"))
+    == ["march Tuba 0", "Zenith Flute 0", "Abyss Flute 1"]
+}
+
+test "a melody that's handed from one instrument to another isn't a match" {
+  library = library_of(["Flute: C4 G4 F4 E4\nOboe @2: C5 B4 F#4 A4"])
+  expect ranking(library, by_pitch("C4 G4 F4 E4 C5 B4 F#4 A4")) == []
+}
+
+test "a tied note doesn't pass for a repeated one" {
+  library = library_of(["title: Tied\nOboe: C4~ | C4 G4", "title: Twice\nOboe: C4 | C4 G4"])
+  expect ranking(library, each(by_pitch("C4 C4 G4", :nothing), by_shape("su", :nothing)))
+    == ["Twice Oboe 0"]
+  expect ranking(library, by_pitch("C4 G4")) == ["Tied Oboe 0", "Twice Oboe 0"]
+}
+
+const chromatic = helpers.pitches("C4 C#4 D4 Eb4 E4 F4 F#4 G4 Ab4 A4 Bb4 B4 C5 Db5 D5 D#5")
+
+type Shift = Int where 0 <= it <= 11
+data Tune { notes: List<Low>, shift: Shift }
+
+fn spelled(notes: [Low], shift: Shift) -> Text {
+  notes.map(note => "{chromatic[note + shift]}").join(" ")
+}
+
+fn library_in_keys(tunes: [Tune], is_moved: Bool) -> Library {
+  texts = List.filled_by(tunes.size, at => {
+    "title: {at}\nHarp: {spelled(tunes[at].notes, if is_moved { tunes[at].shift } else { 0 })}"
+  })
+
+  library_of(texts.map(text => text[..]))
+}
+
+test "moving the melody and each cue to other keys changes nothing" (
+  melody: Tune,
+  cues: List<Tune>,
+) {
+  taps = melody.notes.first_items(10)
+  before = library_in_keys(cues, false).search(by_pitch(spelled(taps, 0)))
+  expect library_in_keys(cues, true).search(by_pitch(spelled(taps, melody.shift))) == before
+}
+
+test "one more tap never adds a cue" (case: Case, cues: List<Tune>) {
+  if case.taps.size < 2 { return }
+  library = library_in_keys(cues, true)
+  shorter = Case { ..case, taps: case.taps[..case.taps.size - 1] }
+  before = library.search(shorter.query()).map(found => found.cue)
+  expect library.search(case.query()).all(found => before.has(found.cue))
+}
