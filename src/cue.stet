@@ -3,7 +3,9 @@ import unicode
 import ./part { Chord, Part, Written }
 import ./pitch { Pitch }
 
-pub data Cue { title: Text, parts: List<Part> }
+pub const extension = ".notes"
+
+pub data Cue { title: Text, file: Text, parts: List<Part> }
 
 pub type Problem =
   | no_instrument
@@ -29,8 +31,10 @@ pub fn Problem.message(self) -> Text {
 // What has been read for one instrument. `line_number` is where its last chord was.
 type Staff { chords: List<Chord> = [], next_bar: Int = 1, line_number: Int = 0 }
 
-// The cue gets `default_title` if its text has no title.
-pub fn parse(text: Str, default_title: Str) -> Cue {
+pub fn file_name(path: Str) -> Str { path.cut_last('/').1 else path }
+
+// A cue that has no title is named after its file.
+pub fn parse(text: Str, file: Str) -> Cue {
   var title: Text? = none, staves = Map<Text, Staff>()
   for index, raw_line in text.trim_prefix("\u{feff}").lines() {
     line_number = index + 1
@@ -58,7 +62,7 @@ pub fn parse(text: Str, default_title: Str) -> Cue {
     parts.push(Part.new(instrument, staff.chords))
   }
 
-  Cue { title: title else default_title, parts }
+  Cue { title: title else file_name(file).trim_suffix(extension), file, parts }
 }
 
 // A part may begin at bar 0, for a pickup.

@@ -7,10 +7,10 @@ fn melodies(text: Str) -> Text {
     .join("; ")
 }
 
-test "a cue has its own title, or else the default" {
+test "a cue has its own title, or else its file's name" {
   expect parse("\u{feff}Title: Act 1: Dawn \r\n# A comment\r\n\r\nFlute: C4", "a").title
     == "Act 1: Dawn"
-  expect parse(each("", "title:", "Flute: C4"), "dawn").title == "dawn"
+  expect parse(each("", "title:", "Flute: C4"), "act 1/dawn.notes").title == "dawn"
 }
 
 test "an instrument's lines are joined, and kept apart from the others'" {

@@ -92,7 +92,7 @@ inline fn Link.reaches(self, source: [Cell], line: [Height], note: Size) -> Bool
 
 fn fill_table(query: Query, line: [Height]) -> List<List<Cell>> {
   var rows = List<List<Cell>>()
-  for tap in 0..query.tap_count() { rows.push(next_row(query, line, rows)) }
+  for _ in 0..query.tap_count() { rows.push(next_row(query, line, rows)) }
   rows
 }
 

@@ -1,5 +1,4 @@
 import ./helpers { Case, Low, by_pitch, by_shape }
-import ./pitch { Pitch }
 
 fn library_of(texts: [Str]) -> Library {
   Library.new(texts.map(text => cue.parse(text, "") catch _ { panic("can't read {text}") }))

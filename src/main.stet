@@ -1,16 +1,25 @@
-// find-that-tune
+// find-that-tune PATH...
 //
 // Narrows a library of cues from a few remembered notes.
 import cli
 import io
 import screen_io { ScreenIo }
+import system
 import terminal
 import extra/term_ui as ui
 import ./app { App }
+import ./library { Library }
+import ./loading { Loading }
 import ./view
 
 // Finds the cues that quote a melody.
-data Options is cli.Cli {}
+data Options {
+  paths: Paths,  // a note list, or a folder of .notes files
+}
+
+type Paths = List<cli.File> where it.size > 0
+
+Options is cli.Cli { paths as "PATH" }
 
 // How long the program has to finish after a signal such as SIGTERM.
 const time_to_stop = 5s
@@ -29,14 +38,23 @@ fn run_on_screen(edit app: App) -> ui.Ending {
 }
 
 fn main() -> u8 {
-  _ = cli.read<Options>("find-that-tune") catch e { return cli.report(e) }
-  var app = App.new()
+  options = cli.read<Options>("find-that-tune") catch e { return cli.report(e) }
+  var loaded = Loading.new()
+  for file in options.paths { loaded.add(file.path()) }
+
+  // These are still on the terminal when the screen closes.
+  for problem in loaded.problems { Log.line("find-that-tune: {system.unquoted_line(problem)}") }
+  if loaded.cues.is_empty() {
+    return io.report(1, "find-that-tune: no note list was loaded")
+  }
+
+  var app = App.new(Library.new(loaded.cues), loaded.problems)
   ending = run_on_screen(edit app) catch e {
     return io.report(1, "find-that-tune: can't use the terminal: {e}")
   }
 
   match ending {
-    :quit => 0
+    :quit => if loaded.problems.is_empty() { 0 } else { 1 }
     :interrupted => 130  // as a shell reports Ctrl-C
   }
 }

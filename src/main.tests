@@ -1,14 +1,34 @@
 // These tests run the real main on a fake terminal. Time is simulated, so waiting takes no time.
 import sockets { FakeSignals }
-import system { FakeEnv, FakeLog, FakeStdin, FakeStdout }
+import system { FakeDisk, FakeEnv, FakeLog, FakeStdin, FakeStdout }
 import unix { FakeTerminal }
+import extra/tui
 
-with Env = FakeEnv.new(),
+fn disk_with_cues() -> FakeDisk {
+  var disk = FakeDisk.new()
+  disk.files["cues/dawn.notes"] = copy "Flute: C4 D4 E4".bytes
+  disk.files["cues/act 2/dusk.notes"] = copy "Cello: E3 D3 C3".bytes
+  for other in ["readme.txt", "._dawn.notes", ".git/old.notes"] {
+    disk.files["cues/{other}"] = [0xff]
+  }
+
+  disk
+}
+
+with Env = FakeEnv { vars: Map(), arguments: ["cues"] },
+  Fs, Disk, FileInfo = disk_with_cues(),
   Log = FakeLog.new(),
   Signals = FakeSignals.new(),
   Stdin = FakeStdin { input: [], stays_open: true },
   Stdout, Console = FakeStdout.new(),
   Terminal = FakeTerminal.new()
+
+// Returns what the terminal showed just before the program left the full screen.
+fn last_screen() -> Text {
+  var pane = tui.Pane.new(80, 24, 0)
+  _ = pane.push(Stdout.out.cut_bytes("\x1b[?1049l").0)
+  pane.frame(0).text()
+}
 
 test "q quits, and the terminal is put back" {
   // If the q were lost, the program would rightly keep running.
@@ -35,4 +55,30 @@ test "the terminal is put back after SIGTERM" {
 test "it says so if there's no terminal" {
   Terminal.attached = false
   expect main() == 1 and Log.lines.any(line => line.contains("can't use the terminal"))
+}
+
+test "it loads the note lists below a folder, each of them once" {
+  run_as_written()
+  Env.arguments = ["cues/dawn.notes", "cues"]
+  Stdin.after(1s, "q")
+  expect main() == 0 and last_screen().contains("2 cues") and Log.lines.is_empty()
+}
+
+test "a bad file is reported, and the others are still searched" {
+  run_as_written()
+  Fs.files["cues/typo.notes"] = copy "Flute: C4\nFlute: D".bytes
+  Fs.files["cues/wave.notes"] = [0xff]
+  Stdin.after(1s, "q")
+  expect main() == 1 and last_screen().contains("2 cues")
+  expect last_screen().contains("2 files weren't loaded: cues/typo.notes:2: expected a note")
+  expect Log.lines.size == 2 and Log.lines[1].contains("cues/wave.notes")
+}
+
+test "it doesn't start without a cue" {
+  Env.arguments = ["nowhere"]
+  expect main() == 1 and Stdout.out.is_empty()
+  expect Log.lines == [
+    "find-that-tune: nowhere: no such file or folder",
+    "find-that-tune: no note list was loaded",
+  ]
 }

@@ -14,7 +14,13 @@ pub fn show(edit state: App) {
     })
   })
 
+  ui.label(state.library.cues.size.with_noun("cue", "cues"))
   ui.spacer()
+  if state.problems.first() is some(problem) {
+    count = state.problems.size.with_noun("file wasn't", "files weren't")
+    ui.label("{count} loaded: {problem}", style: Style { color: :red })
+  }
+
   ui.on_event(event => {
     :key(key, :plain) = event else return false
     state.tap(tap_for(key) else return false)

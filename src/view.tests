@@ -1,11 +1,12 @@
 // A Session runs the view with no terminal.
+import ./library { Library }
 
 const backspace = "\x7f"
 const escape = "\x1b"
 
 // Returns the text on the screen after these keys are typed.
 fn screen_after(keys: Str) -> Text {
-  var state = App.new(), session = ui.Session.new((80, 24))
+  var state = App.new(Library.new([]), []), session = ui.Session.new((80, 24))
   session.send_keys(keys)
   frame = session.render((edit provider) => with ui.View = edit provider { show(edit state) })
   frame.text()
