@@ -1,5 +1,8 @@
 // The program's state, and what the composer can do to it. It knows nothing about the screen.
 import ./library { Library }
+import ./passage { Passage }
+import ./query { Query }
+import ./search { Match }
 import ./tapping { Tap, Tapping }
 
 // The state is copied for every key, so what's large is Frozen.
@@ -7,11 +10,38 @@ pub type App {
   pub readonly library: Frozen<Library>,
   // Why some note lists aren't in the library.
   pub readonly problems: List<Text>,
-  pub readonly tapping: Tapping,
+  pub readonly tapping: Tapping = Tapping.new(),
+  pub readonly matches: Frozen<List<Match>> = Frozen.of([]),
+  // A row of the list.
+  pub readonly selected: Size = 0,
 }
 
 pub fn App.new(take library: Library, take problems: List<Text>) -> App {
-  App { library: Frozen.of(library), problems, tapping: Tapping.new() }
+  App { library: Frozen.of(library), problems }
 }
 
-pub fn App.tap(edit self, tap: Tap) { @tapping.apply(tap) }
+// Returns none until something has been tapped.
+pub fn App.query(self) -> Query? { Query { melody: try @tapping.melody(), forgiveness: :a_few } }
+
+pub fn App.tap(edit self, tap: Tap) {
+  @tapping.apply(tap)
+  @search()
+}
+
+fn App.search(edit self) {
+  @matches = Frozen.of(if @query() is some(wanted) { @library.search(wanted) } else { [] })
+  @selected = 0
+}
+
+// The list has every cue until something has been tapped, and then it has the matches.
+pub fn App.row_count(self) -> Size {
+  if @query() is none { @library.cues.size } else { @matches.size }
+}
+
+pub fn App.select(edit self, row: Size) {
+  if row < @row_count() { @selected = row }
+}
+
+pub fn App.passage(self, found: Match) -> Passage {
+  passage.describe(found.fit, @library.cues[found.cue].parts[found.part], @tapping)
+}

@@ -1,4 +1,6 @@
 // Short ways to write melodies in tests.
+import ./cue
+import ./library { Library }
 import ./pitch { Pitch }
 import ./query { Direction, Forgiveness, Height, Query }
 
@@ -39,3 +41,7 @@ pub fn Case.query(self) -> Query {
 }
 
 pub fn Case.line(self) -> List<Height> { @notes.map(note => Height(note)) }
+
+pub fn library_of(texts: [Str]) -> Library {
+  Library.new(texts.map(text => cue.parse(text, "") catch _ { panic("can't read {text}") }))
+}

@@ -1,8 +1,4 @@
-import ./helpers { Case, Low, by_pitch, by_shape }
-
-fn library_of(texts: [Str]) -> Library {
-  Library.new(texts.map(text => cue.parse(text, "") catch _ { panic("can't read {text}") }))
-}
+import ./helpers { Case, Low, by_pitch, by_shape, library_of }
 
 // Returns the title, the instrument and the slips of each match.
 fn ranking(library: Library, wanted: Query) -> List<Text> {

@@ -1,5 +1,6 @@
 // What the composer has tapped in so far.
 import ./pitch { Letter, Pitch }
+import ./query { Melody }
 
 pub type Tap =
   | letter(Letter)
@@ -36,3 +37,10 @@ fn Tapping.change_last(edit self, change: fn(Pitch) -> Pitch?) {
 
 // Returns a label for each note.
 pub fn Tapping.labels(self) -> List<Text> { @pitches.map(each => "{each}") }
+
+pub fn Tapping.tap_count(self) -> Size { @pitches.size }
+
+// Returns none until something has been tapped.
+pub fn Tapping.melody(self) -> Melody? {
+  if @pitches.is_empty() { none } else { :pitches(query.heights(@pitches)) }
+}

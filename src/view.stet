@@ -2,20 +2,21 @@
 import extra/term_ui as ui
 import extra/tui { Style }
 import ./app { App }
+import ./marks
 import ./pitch
+import ./search { Match }
 import ./tapping { Tap }
+
+const bold = Style { bold: true }
+const dim = Style { dim: true }
 
 // This runs again after every key, so change the state only inside a handler.
 pub fn show(edit state: App) {
-  ui.panel("Your melody", padding: (1, 0), () => {
-    ui.label(state.tapping.labels().join(" "), style: Style { bold: true })
-    ui.label("a-g note   # sharp   - flat   ' octave up   , octave down", style: Style {
-      dim: true,
-    })
+  melody_panel(state)
+  ui.panel(list_title(state), height: :fill, padding: (1, 0), () => {
+    if state.query() is none { cue_list(edit state) } else { match_list(edit state) }
   })
 
-  ui.label(state.library.cues.size.with_noun("cue", "cues"))
-  ui.spacer()
   if state.problems.first() is some(problem) {
     count = state.problems.size.with_noun("file wasn't", "files weren't")
     ui.label("{count} loaded: {problem}", style: Style { color: :red })
@@ -27,8 +28,8 @@ pub fn show(edit state: App) {
     true
   })
 
-  if ui.is_pressed(:char('q'), help: "quit") { ui.quit() }
-  ui.key_help()
+  if ui.is_pressed(:char('q')) { ui.quit() }
+  ui.label("↑↓ choose  Backspace undo  Esc clear  q quit", style: dim)
 }
 
 fn tap_for(key: tui.Key) -> Tap? {
@@ -41,5 +42,68 @@ fn tap_for(key: tui.Key) -> Tap? {
     :backspace => :undo
     :escape => :clear
     else => none
+  }
+}
+
+fn melody_panel(state: App) {
+  ui.panel("Your melody", padding: (1, 0), () => {
+    // A long melody scrolls, so that its newest note is in view.
+    text = state.tapping.labels().map(label => "{label} ").join("") + "_"
+    ui.with_size(height: :fixed(1), (columns, _) => {
+      ui.label(text, style: bold, first_column: max(text.char_count() - columns, 0))
+    })
+
+    ui.label("a-g note   then # sharp   - flat   ' octave up   , octave down", style: dim)
+  })
+}
+
+fn list_title(state: App) -> Text {
+  cues = state.library.cues.size.with_noun("cue", "cues")
+  if state.query() is none { return cues }
+  exact = state.matches.count(found => found.fit.slips == 0)
+  "{state.matches.size} of {cues}: {exact} exact, {state.matches.size - exact} approximate"
+}
+
+fn cue_list(edit state: App) {
+  columns = [ui.TableColumn { title: "Cue" }, ui.TableColumn { title: "Instruments" }]
+  state.select(ui.table_list("cues", columns, state.row_count(), state.selected, (row, column) => {
+    music = state.library.cues[row]
+    ui.label(
+      if column == 0 { music.title } else { music.parts.map(each => each.instrument).join(", ") }
+    )
+  }))
+}
+
+table Field  | title: Str   | width: ui.Length {
+  cue        | "Cue"        | :weighted(5)
+  fit        | "Fit"        | :fixed(7)
+  notes      | "Notes"      | :weighted(4)
+  instrument | "Instrument" | :weighted(3)
+  bar        | "Bar"        | :fit
+  key        | "Key"        | :fixed(16)
+}
+
+fn match_list(edit state: App) {
+  if state.matches.is_empty() { return ui.text("No cue fits. Take a note back.") }
+
+  columns = Field.all.map(field => ui.TableColumn { title: field.title, width: field.width })
+  state.select(
+    ui.table_list("matches", columns, state.row_count(), state.selected, (row, column) => {
+      match_cell(state, state.matches[row], Field.all[column])
+    })
+  )
+  ui.styled_text(marks.legend(), wraps: false, align: :right)
+}
+
+fn match_cell(state: App, found: Match, field: Field) {
+  place = state.passage(found)
+  is_exact = found.fit.slips == 0
+  match field {
+    :cue => ui.label(state.library.cues[found.cue].title, style: Style { bold: is_exact })
+    :fit => ui.label(if is_exact { "exact" } else { found.fit.slips.with_noun("slip", "slips") })
+    :notes => ui.styled_text(marks.strip(place.columns), wraps: false)
+    :instrument => ui.label(place.instrument)
+    :bar => ui.label("{place.first_bar}", align: :right)
+    :key => ui.label(place.key.short_text())
   }
 }

@@ -1,15 +1,31 @@
 // A Session runs the view with no terminal.
-import ./library { Library }
+import ./helpers
 
 const backspace = "\x7f"
 const escape = "\x1b"
+const down = "\x1b[B"
 
-// Returns the text on the screen after these keys are typed.
-fn screen_after(keys: Str) -> Text {
-  var state = App.new(Library.new([]), []), session = ui.Session.new((80, 24))
+// These keys tap the theme, D4 G4 A4 Bb4 A4 F4 G4 D4 C4 D4.
+const theme = "dgab-afgdcd"
+
+fn new_app() -> App {
+  library = helpers.library_of([
+    "title: Vow\nCello: G2 | D3\nHorn @17: G3 | C4 D4 Eb4~ | Eb4 D4 Bb3 | C4 G3 F3 | G3",
+    "title: Ambush\nOboe: F5 E5 | C4 F4 G4 A4 | G4 F4 | C4 Db4 Bb3 C4 | G4 A4",
+    "title: Shop\nFlute: C5 F5 E5 C5 | B5 B5 C4",
+  ])
+  App.new(library, [])
+}
+
+fn frame_after(keys: Str, size: (Int, Int) = (80, 24)) -> tui.Frame {
+  var state = new_app(), session = ui.Session.new(size)
   session.send_keys(keys)
-  frame = session.render((edit provider) => with ui.View = edit provider { show(edit state) })
-  frame.text()
+  session.render((edit provider) => with ui.View = edit provider { show(edit state) })
+}
+
+// Returns the text on the screen after these keys are typed, with each run of spaces as one.
+fn screen_after(keys: Str) -> Text {
+  frame_after(keys).text().lines().map(line => line.words().list().join(" ")).join("\n")
 }
 
 test "letters are notes, and other keys change the last one" {
@@ -23,4 +39,28 @@ test "Backspace takes a note back, and Escape starts again" {
 
 test "keys that change the last note do nothing before the first" {
   expect screen_after("#-',{backspace}") == screen_after("")
+}
+
+test "the newest note of a long melody is in view" {
+  expect screen_after("c".repeat(40) + "e").contains("C4 E4 _")
+}
+
+test "the list starts with every cue, and narrows as notes are tapped" {
+  expect screen_after("").contains("3 cues") and screen_after("").contains("Vow Cello, Horn")
+  expect screen_after("dg").contains("3 of 3 cues: 3 exact, 0 approximate")
+  expect screen_after("dga").contains("3 of 3 cues: 2 exact, 1 approximate")
+  expect screen_after(theme).contains("2 of 3 cues: 1 exact, 1 approximate")
+  expect screen_after("{theme}cccc").contains("No cue fits")
+}
+
+test "a row has the match's marks, instrument, bar and key" {
+  expect screen_after(theme).contains("""
+    │ Vow exact ●●●●●●●●●● Horn 17 down a 5th │
+    │ Ambush 3 slips ●●●×●?●●+●● Oboe 2 down a tone │
+    """)
+}
+
+test "a new note selects the best match again" {
+  expect ui.highlighted_text(frame_after("{theme}{down}")).contains("Ambush")
+  expect ui.highlighted_text(frame_after("{theme}{down}{backspace}")).contains("Vow")
 }

@@ -32,7 +32,7 @@ fn main() {
   var screen = tui.Pane.new(80, 24, 0)
   wait_for(terminal, edit screen, "Your melody")
   terminal.add("cde".bytes)
-  wait_for(terminal, edit screen, "C4 D4 E4")
+  wait_for(terminal, edit screen, "1 exact")
   terminal.add("q".bytes)
 
   // Read to the end, since it can't end while the terminal's buffer is full.
