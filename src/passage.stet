@@ -8,6 +8,8 @@ import ./tapping { Tapping }
 pub type Key =
   // The passage is so many semitones above the tapped melody.
   | moved(Int)
+  // Ups and downs have no key to compare with.
+  | starts_on(Pitch)
 
 pub data Passage {
   instrument: Text,
@@ -21,16 +23,18 @@ pub fn describe(found: Fit, played: Part, tapped: Tapping) -> Passage {
   columns = alignment.columns(found, tapped.tap_count(), played.notes.size)
   last = columns.last_where(column => column.mark.notes > 0) else panic("a fit has an anchor")
   anchor = found.anchors[0]
+  heard = played.notes[anchor.note].pitch
   Passage {
     instrument: played.instrument,
     first_bar: played.notes[columns[0].note].bar,
     last_bar: played.notes[last.note].bar,
-    key: :moved(interval(tapped.pitches[anchor.tap], played.notes[anchor.note].pitch)),
+    key: match tapped.mode {
+      :pitches => :moved(tapped.pitches[anchor.tap].interval_to(heard))
+      :shape => :starts_on(heard)
+    },
     columns,
   }
 }
-
-fn interval(from: Pitch, to: Pitch) -> Int { Int(to.number()) - Int(from.number()) }
 
 const interval_names = [
   "a semitone", "a tone", "a minor 3rd", "a major 3rd", "a 4th", "a tritone", "a 5th",
@@ -42,6 +46,7 @@ pub fn Key.short_text(self) -> Text {
   match self {
     :moved(semitones) if semitones % 12 == 0 => "same key"
     :moved(semitones) => "{up_or_down(semitones)} {interval_names[semitones.abs() % 12 - 1]}"
+    :starts_on(first) => "starts on {first}"
   }
 }
 

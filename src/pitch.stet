@@ -33,6 +33,9 @@ pub fn Pitch.number(self) -> Number {
   u8(12 * (@octave + 1) + @letter.semitones + @accidental.semitones)
 }
 
+// Returns the semitones up to `other`, which are negative if it's lower.
+pub fn Pitch.interval_to(self, other: Pitch) -> Int { Int(other.number()) - Int(@number()) }
+
 pub fn parse_letter(char: Char) -> Letter? { Letter.from_name("{char.lower_ascii()}") }
 
 pub fn parse(text: Str) -> Pitch? {

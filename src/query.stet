@@ -10,7 +10,7 @@ pub type Height = i16 where -255 <= it <= 255
 // Takes the key out of a melody.
 pub fn heights(pitches: [Pitch]) -> List<Height> {
   first = pitches.first() else return []
-  pitches.map(each => Height(Int(each.number()) - Int(first.number())))
+  pitches.map(each => Height(first.interval_to(each)))
 }
 
 pub type Direction = up | down | same

@@ -1,31 +1,43 @@
 // What the composer has tapped in so far.
 import ./pitch { Letter, Pitch }
-import ./query { Melody }
+import ./query { Direction, Melody }
+
+pub type Mode = pitches | shape
 
 pub type Tap =
   | letter(Letter)
-  // These four change the last note.
+  // These four change the last pitch.
   | sharpen
   | flatten
   | octave_up
   | octave_down
+  | direction(Direction)
   | undo
   | clear
+  | switch_mode
 
-pub type Tapping { pub readonly pitches: List<Pitch> = [] }
+// Each mode keeps its own melody, so switching loses nothing.
+pub type Tapping {
+  pub readonly mode: Mode = :pitches,
+  pub readonly pitches: List<Pitch> = [],
+  pub readonly directions: List<Direction> = [],
+}
 
 pub fn Tapping.new() -> Tapping { Tapping {} }
 
 pub fn Tapping.apply(edit self, tap: Tap) {
   match tap {
-    :letter(letter) =>
+    :letter(letter) => {
       @pitches.push(@pitches.last()?.nearest(letter) else Pitch { letter, octave: 4 })
+    }
     :sharpen => @change_last(last => last.altered(1))
     :flatten => @change_last(last => last.altered(-1))
     :octave_up => @change_last(last => last.octaves_up(1))
     :octave_down => @change_last(last => last.octaves_up(-1))
-    :undo => _ = @pitches.pop()
-    :clear => @pitches.clear()
+    :direction(direction) => @directions.push(direction)
+    :undo => if @mode is :pitches { _ = @pitches.pop() } else { _ = @directions.pop() }
+    :clear => self = Tapping { mode: @mode }
+    :switch_mode => @switch_mode()
   }
 }
 
@@ -35,12 +47,42 @@ fn Tapping.change_last(edit self, change: fn(Pitch) -> Pitch?) {
   @pitches[@pitches.size - 1] = change(last) else return
 }
 
-// Returns a label for each note.
-pub fn Tapping.labels(self) -> List<Text> { @pitches.map(each => "{each}") }
+// If no ups and downs have been tapped, they start as those of the pitches.
+fn Tapping.switch_mode(edit self) {
+  @mode = if @mode is :pitches { :shape } else { :pitches }
+  if @mode is :shape and @directions.is_empty() {
+    for at in 1..@pitches.size {
+      @directions.push(direction_of(@pitches[at - 1].interval_to(@pitches[at])))
+    }
+  }
+}
 
-pub fn Tapping.tap_count(self) -> Size { @pitches.size }
+fn direction_of(semitones: Int) -> Direction {
+  if semitones > 0 { :up } else if semitones < 0 { :down } else { :same }
+}
+
+table arrow(direction: Direction) -> Str {
+  :up   => "↑"
+  :down => "↓"
+  :same => "="
+}
+
+// Returns a label for each note. Ups and downs begin with a star, for the note that they start on.
+pub fn Tapping.labels(self) -> List<Text> {
+  match @mode {
+    :pitches => @pitches.map(each => "{each}")
+    :shape => ["*"] + @directions.map(direction => "{arrow(direction)}")
+  }
+}
+
+pub fn Tapping.tap_count(self) -> Size {
+  if @mode is :pitches { @pitches.size } else { @directions.size + 1 }
+}
 
 // Returns none until something has been tapped.
 pub fn Tapping.melody(self) -> Melody? {
-  if @pitches.is_empty() { none } else { :pitches(query.heights(@pitches)) }
+  match @mode {
+    :pitches => if @pitches.is_empty() { none } else { :pitches(query.heights(@pitches)) }
+    :shape => if @directions.is_empty() { none } else { :shape(@directions) }
+  }
 }

@@ -5,7 +5,7 @@ import ./app { App }
 import ./marks
 import ./pitch
 import ./search { Match }
-import ./tapping { Tap }
+import ./tapping { Mode, Tap }
 
 const bold = Style { bold: true }
 const dim = Style { dim: true }
@@ -24,7 +24,7 @@ pub fn show(edit state: App) {
 
   ui.on_event(event => {
     :key(key, :plain) = event else return false
-    state.tap(tap_for(key) else return false)
+    state.tap(tap_for(state.tapping.mode, key) else return false)
     true
   })
 
@@ -32,28 +32,54 @@ pub fn show(edit state: App) {
   ui.label("↑↓ choose  Backspace undo  Esc clear  q quit", style: dim)
 }
 
-fn tap_for(key: tui.Key) -> Tap? {
+fn tap_for(mode: Mode, key: tui.Key) -> Tap? {
   match key {
-    :char('#' | '+') => :sharpen
-    :char('-') => :flatten
-    :char('\'') => :octave_up
-    :char(',') => :octave_down
-    :char(char) => :letter(try pitch.parse_letter(char))
+    :char(char) => if mode is :pitches { pitch_tap(char) } else { shape_tap(char) }
+    :tab => :switch_mode
     :backspace => :undo
     :escape => :clear
     else => none
   }
 }
 
+fn pitch_tap(char: Char) -> Tap? {
+  match char {
+    '#' | '+' => :sharpen
+    '-' => :flatten
+    '\'' => :octave_up
+    ',' => :octave_down
+    else => :letter(try pitch.parse_letter(char))
+  }
+}
+
+fn shape_tap(char: Char) -> Tap? {
+  match char.lower_ascii() {
+    'u' => :direction(:up)
+    'd' => :direction(:down)
+    's' => :direction(:same)
+    else => none
+  }
+}
+
+table melody_title(mode: Mode) -> Str {
+  :pitches => "Your melody, as pitches (Tab for ups and downs)"
+  :shape   => "Your melody, as ups and downs (Tab for pitches)"
+}
+
+table melody_help(mode: Mode) -> Str {
+  :pitches => "a-g note, then: # sharp   - flat   ' octave up   , octave down"
+  :shape   => "The star is the first note. For each after it: u up   d down   s same"
+}
+
 fn melody_panel(state: App) {
-  ui.panel("Your melody", padding: (1, 0), () => {
+  ui.panel(melody_title(state.tapping.mode), padding: (1, 0), () => {
     // A long melody scrolls, so that its newest note is in view.
     text = state.tapping.labels().map(label => "{label} ").join("") + "_"
     ui.with_size(height: :fixed(1), (columns, _) => {
       ui.label(text, style: bold, first_column: max(text.char_count() - columns, 0))
     })
 
-    ui.label("a-g note   then # sharp   - flat   ' octave up   , octave down", style: dim)
+    ui.label(melody_help(state.tapping.mode), style: dim)
   })
 }
 

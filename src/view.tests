@@ -64,3 +64,15 @@ test "a new note selects the best match again" {
   expect ui.highlighted_text(frame_after("{theme}{down}")).contains("Ambush")
   expect ui.highlighted_text(frame_after("{theme}{down}{backspace}")).contains("Vow")
 }
+
+test "after Tab, u, d and s tap ups and downs" {
+  expect screen_after("\tuSdca{backspace}d").contains("* ↑ = ↓ _")
+  expect screen_after("\tuuudduddu").contains("│ Vow exact ●●●●●●●●●● Horn 17 starts on G3 │")
+}
+
+test "ups and downs start from the pitches, and switching back loses neither" {
+  expect screen_after("ceed\t").contains("* ↑ = ↓ _")
+  expect screen_after("ceed\tu\t").contains("C4 E4 E4 D4 _")
+  expect screen_after("ceed\tu\t\t").contains("* ↑ = ↓ ↑ _")
+  expect screen_after("ceed\tu{escape}") == screen_after("\t")
+}
