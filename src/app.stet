@@ -1,7 +1,7 @@
 // The program's state, and what the composer can do to it. It knows nothing about the screen.
 import ./library { Library }
 import ./passage { Passage }
-import ./query { Query }
+import ./query { Forgiveness, Query }
 import ./search { Match }
 import ./tapping { Tap, Tapping }
 
@@ -11,6 +11,7 @@ pub type App {
   // Why some note lists aren't in the library.
   pub readonly problems: List<Text>,
   pub readonly tapping: Tapping = Tapping.new(),
+  pub readonly forgiveness: Forgiveness = :a_few,
   pub readonly matches: Frozen<List<Match>> = Frozen.of([]),
   // A row of the list.
   pub readonly selected: Size = 0,
@@ -21,10 +22,18 @@ pub fn App.new(take library: Library, take problems: List<Text>) -> App {
 }
 
 // Returns none until something has been tapped.
-pub fn App.query(self) -> Query? { Query { melody: try @tapping.melody(), forgiveness: :a_few } }
+pub fn App.query(self) -> Query? {
+  Query { melody: try @tapping.melody(), forgiveness: @forgiveness }
+}
 
 pub fn App.tap(edit self, tap: Tap) {
   @tapping.apply(tap)
+  @search()
+}
+
+// Goes so many levels toward forgiving more, unless there's no such level.
+pub fn App.forgive_more(edit self, levels: Int) {
+  @forgiveness = Forgiveness.all.get(Int(@forgiveness) + levels) else return
   @search()
 }
 

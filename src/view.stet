@@ -4,6 +4,7 @@ import extra/tui { Style }
 import ./app { App }
 import ./marks
 import ./pitch
+import ./query { Forgiveness }
 import ./search { Match }
 import ./tapping { Mode, Tap }
 
@@ -15,6 +16,10 @@ pub fn show(edit state: App) {
   melody_panel(state)
   ui.panel(list_title(state), height: :fill, padding: (1, 0), () => {
     if state.query() is none { cue_list(edit state) } else { match_list(edit state) }
+    ui.row(() => {
+      ui.label(forgiveness_text(state.forgiveness), width: :fill)
+      ui.styled_text(marks.legend(), wraps: false)
+    })
   })
 
   if state.problems.first() is some(problem) {
@@ -28,8 +33,10 @@ pub fn show(edit state: App) {
     true
   })
 
+  if ui.is_pressed(:left) { state.forgive_more(-1) }
+  if ui.is_pressed(:right) { state.forgive_more(1) }
   if ui.is_pressed(:char('q')) { ui.quit() }
-  ui.label("↑↓ choose  Backspace undo  Esc clear  q quit", style: dim)
+  ui.label("↑↓ choose  ←→ forgive  Backspace undo  Esc clear  q quit", style: dim)
 }
 
 fn tap_for(mode: Mode, key: tui.Key) -> Tap? {
@@ -83,6 +90,12 @@ fn melody_panel(state: App) {
   })
 }
 
+table forgiveness_text(forgiveness: Forgiveness) -> Str {
+  :nothing => "Forgiving nothing"
+  :a_few   => "Forgiving a few slips"
+  :plenty  => "Forgiving four slips anywhere"
+}
+
 fn list_title(state: App) -> Text {
   cues = state.library.cues.size.with_noun("cue", "cues")
   if state.query() is none { return cues }
@@ -110,7 +123,11 @@ table Field  | title: Str   | width: ui.Length {
 }
 
 fn match_list(edit state: App) {
-  if state.matches.is_empty() { return ui.text("No cue fits. Take a note back.") }
+  if state.matches.is_empty() {
+    advice = if state.forgiveness is :plenty { "" } else { ", or press → to forgive more" }
+    ui.text("No cue fits. Take a note back{advice}.")
+    return ui.spacer()
+  }
 
   columns = Field.all.map(field => ui.TableColumn { title: field.title, width: field.width })
   state.select(
@@ -118,7 +135,6 @@ fn match_list(edit state: App) {
       match_cell(state, state.matches[row], Field.all[column])
     })
   )
-  ui.styled_text(marks.legend(), wraps: false, align: :right)
 }
 
 fn match_cell(state: App, found: Match, field: Field) {

@@ -4,6 +4,8 @@ import ./helpers
 const backspace = "\x7f"
 const escape = "\x1b"
 const down = "\x1b[B"
+const right = "\x1b[C"
+const left = "\x1b[D"
 
 // These keys tap the theme, D4 G4 A4 Bb4 A4 F4 G4 D4 C4 D4.
 const theme = "dgab-afgdcd"
@@ -75,4 +77,11 @@ test "ups and downs start from the pitches, and switching back loses neither" {
   expect screen_after("ceed\tu\t").contains("C4 E4 E4 D4 _")
   expect screen_after("ceed\tu\t\t").contains("* ↑ = ↓ ↑ _")
   expect screen_after("ceed\tu{escape}") == screen_after("\t")
+}
+
+test "Left and Right forgive less and more" {
+  expect screen_after("{theme}{left}{left}").contains("1 of 3 cues")
+  expect screen_after("{theme}{left}{left}").contains("Forgiving nothing")
+  expect screen_after("{theme}{left}{left}{right}") == screen_after(theme)
+  expect screen_after("{theme}cccc{right}{right}").contains("Vow 4 slips")
 }
