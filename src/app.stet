@@ -15,6 +15,9 @@ pub type App {
   pub readonly matches: Frozen<List<Match>> = Frozen.of([]),
   // A row of the list.
   pub readonly selected: Size = 0,
+  pub readonly opened: Match? = none,
+  // How many of the opened match's notes have been scrolled off to the left.
+  pub scroll: Size = 0,
 }
 
 pub fn App.new(take library: Library, take problems: List<Text>) -> App {
@@ -40,6 +43,7 @@ pub fn App.forgive_more(edit self, levels: Int) {
 fn App.search(edit self) {
   @matches = Frozen.of(if @query() is some(wanted) { @library.search(wanted) } else { [] })
   @selected = 0
+  @close()
 }
 
 // The list has every cue until something has been tapped, and then it has the matches.
@@ -50,6 +54,15 @@ pub fn App.row_count(self) -> Size {
 pub fn App.select(edit self, row: Size) {
   if row < @row_count() { @selected = row }
 }
+
+// Does nothing if that row has no match.
+pub fn App.open(edit self, row: Size) {
+  @opened = @matches.get(row) else return
+  @selected = row
+  @scroll = 0
+}
+
+pub fn App.close(edit self) { @opened = none }
 
 pub fn App.passage(self, found: Match) -> Passage {
   passage.describe(found.fit, @library.cues[found.cue].parts[found.part], @tapping)

@@ -1,5 +1,5 @@
 // A match as a musician would describe it: its instrument, its bars, its key and its slips.
-import ./alignment { Column }
+import ./alignment { Column, Mark }
 import ./fit { Fit }
 import ./part { Part }
 import ./pitch { Pitch }
@@ -36,6 +36,23 @@ pub fn describe(found: Fit, played: Part, tapped: Tapping) -> Passage {
   }
 }
 
+pub fn Passage.bars_text(self) -> Text {
+  if @first_bar == @last_bar { "bar {@first_bar}" } else { "bars {@first_bar}-{@last_bar}" }
+}
+
+// Returns "exact", or a count of each kind of slip.
+pub fn Passage.slips_text(self) -> Text {
+  var counts = List<Text>()
+  for mark in [Mark.wrong, Mark.missing, Mark.ornament] {
+    count = @columns.count(column => column.mark == mark)
+    if count > 0 {
+      counts.push("{count} {mark.name}{if mark is :ornament and count > 1 { "s" } else { "" }}")
+    }
+  }
+
+  if counts.is_empty() { "exact" } else { counts.join(", ") }
+}
+
 const interval_names = [
   "a semitone", "a tone", "a minor 3rd", "a major 3rd", "a 4th", "a tritone", "a 5th",
   "a minor 6th", "a major 6th", "a minor 7th", "a major 7th",
@@ -50,6 +67,21 @@ pub fn Key.short_text(self) -> Text {
   }
 }
 
+pub fn Key.text(self) -> Text {
+  :moved(semitones) = self else return @short_text()
+  octaves = semitones.abs() / 12
+  by_octaves = if octaves == 1 { "an octave" } else { "{octaves} octaves" }
+  words = if octaves == 0 {
+    @short_text()
+  } else if semitones % 12 == 0 {
+    "same key, {up_or_down(semitones)} {by_octaves}"
+  } else {
+    "{@short_text()} and {by_octaves}"
+  }
+
+  if semitones.abs() < 2 { words } else { "{words} ({semitones.abs()} semitones)" }
+}
+
 fn up_or_down(semitones: Int) -> Str {
   if semitones > 0 { "up" } else { "down" }
 }
@@ -59,4 +91,10 @@ test "a change of key is named by its interval" {
       .map(semitones => Key.moved(semitones).short_text())
       .join(", ")
     == "same key, up a semitone, down a tone, up a 5th, down a major 7th, same key, down a 5th, same key"
+}
+
+test "in full, it has the octaves and the semitones too" {
+  expect Key.moved(0).text() == "same key" and Key.moved(-1).text() == "down a semitone"
+  expect Key.moved(24).text() == "same key, up 2 octaves (24 semitones)"
+  expect Key.moved(-19).text() == "down a 5th and an octave (19 semitones)"
 }

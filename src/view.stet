@@ -3,6 +3,7 @@ import extra/term_ui as ui
 import extra/tui { Style }
 import ./app { App }
 import ./marks
+import ./match_view
 import ./pitch
 import ./query { Forgiveness }
 import ./search { Match }
@@ -13,6 +14,16 @@ const dim = Style { dim: true }
 
 // This runs again after every key, so change the state only inside a handler.
 pub fn show(edit state: App) {
+  if state.opened is some(found) {
+    match_view.show(edit state, found)
+  } else {
+    search_screen(edit state)
+  }
+
+  if ui.is_pressed(:char('q')) { ui.quit() }
+}
+
+fn search_screen(edit state: App) {
   melody_panel(state)
   ui.panel(list_title(state), height: :fill, padding: (1, 0), () => {
     if state.query() is none { cue_list(edit state) } else { match_list(edit state) }
@@ -35,8 +46,8 @@ pub fn show(edit state: App) {
 
   if ui.is_pressed(:left) { state.forgive_more(-1) }
   if ui.is_pressed(:right) { state.forgive_more(1) }
-  if ui.is_pressed(:char('q')) { ui.quit() }
-  ui.label("↑↓ choose  ←→ forgive  Backspace undo  Esc clear  q quit", style: dim)
+  if ui.is_pressed(:enter) { state.open(state.selected) }
+  ui.label("↑↓ choose  Enter open  ←→ forgive  Backspace undo  Esc clear  q quit", style: dim)
 }
 
 fn tap_for(mode: Mode, key: tui.Key) -> Tap? {

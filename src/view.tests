@@ -3,6 +3,7 @@ import ./helpers
 
 const backspace = "\x7f"
 const escape = "\x1b"
+const up = "\x1b[A"
 const down = "\x1b[B"
 const right = "\x1b[C"
 const left = "\x1b[D"
@@ -26,8 +27,8 @@ fn frame_after(keys: Str, size: (Int, Int) = (80, 24)) -> tui.Frame {
 }
 
 // Returns the text on the screen after these keys are typed, with each run of spaces as one.
-fn screen_after(keys: Str) -> Text {
-  frame_after(keys).text().lines().map(line => line.words().list().join(" ")).join("\n")
+fn screen_after(keys: Str, size: (Int, Int) = (80, 24)) -> Text {
+  frame_after(keys, size).text().lines().map(line => line.words().list().join(" ")).join("\n")
 }
 
 test "letters are notes, and other keys change the last one" {
@@ -84,4 +85,67 @@ test "Left and Right forgive less and more" {
   expect screen_after("{theme}{left}{left}").contains("Forgiving nothing")
   expect screen_after("{theme}{left}{left}{right}") == screen_after(theme)
   expect screen_after("{theme}cccc{right}{right}").contains("Vow 4 slips")
+}
+
+test "Enter draws both melodies, with the bars, the instrument, the key and every slip" {
+  expect frame_after("{theme}{down}\r", (70, 21)).text().trim_end() == """
+    ╭ Ambush (match 2 of 2) ─────────────────────────────────────────────╮
+    │ Oboe, bars 2-4: down a tone (2 semitones)                          │
+    │ 1 wrong, 1 missing, 1 ornament                                     │
+    │                                                                    │
+    │ Bar   2                  │3             │4                         │
+    │ A4   ┈┈┈┈┈┈┈┈┈┈┈┈┈┈┈┈━━━━│┈┈┈┈┈┈┈┈┈┈┈┈┈┈│┈┈┈┈┈┈┈┈┈┈┈┈┈┈┈┈┈┈┈       │
+    │                       ×  │              │                          │
+    │ G4   ┈┈┈┈┈┈┈┈┈┈┈━●━━┈┈┈┈┈│━●━━┈┈┈┈┈┈┈┈┈┈│┈┈┈┈┈┈┈┈┈┈┈┈┈┈┈┈┈┈┈       │
+    │ F4   ┈┈┈┈┈┈━●━━┈┈┈┈┈┈┈┈┈┈│┈┈┈┈┈┈┈┈┈┈━●━━│┈┈┈┈┈┈┈┈┈┈┈┈┈┈┈┈┈┈┈       │
+    │                          │      ?       │                          │
+    │ Db4  ┈┈┈┈┈┈┈┈┈┈┈┈┈┈┈┈┈┈┈┈│┈┈┈┈┈┈┈┈┈┈┈┈┈┈│┈┈┈┈┈━+━━┈┈┈┈┈┈┈┈┈┈       │
+    │ C4   ┈━●━━┈┈┈┈┈┈┈┈┈┈┈┈┈┈┈│┈┈┈┈┈┈┈┈┈┈┈┈┈┈│━●━━┈┈┈┈┈┈┈┈┈┈┈━●━━       │
+    │ Bb3  ┈┈┈┈┈┈┈┈┈┈┈┈┈┈┈┈┈┈┈┈│┈┈┈┈┈┈┈┈┈┈┈┈┈┈│┈┈┈┈┈┈┈┈┈┈━●━━┈┈┈┈┈       │
+    │                                                                    │
+    │ Cue    C4   F4   G4   A4   G4        F4   C4  Db4  Bb3   C4        │
+    │ You    D4   G4   A4  Bb4   A4   F4   G4   D4        C4   D4        │
+    │        ●    ●    ●    ×    ●    ?    ●    ●    +    ●    ●         │
+    │                                                                    │
+    │ ━━ the cue  ● fits  × wrong  ? missing  + ornament                 │
+    ╰────────────────────────────────────────────────────────────────────╯
+    Esc back  ↑↓ other cues  ←→ scroll  q quit
+    """
+}
+
+test "ups and downs are drawn against the cue's pitches" {
+  expect screen_after("\tuuuduuddu\r").contains("""
+    │ Cue G3 C4 D4 Eb4 D4 Bb3 C4 G3 F3 G3 │
+    │ You * ↑ ↑ ↑ ↓ ↑ ↑ ↓ ↓ ↑ │
+    │ ● ● ● ● ● × ● ● ● ● │
+    """)
+}
+
+test "the notes around a passage are drawn if there's room" {
+  expect screen_after("{theme}{down}\r", (100, 30))
+    .contains("Cue F5 E5 C4 F4 G4 A4 G4 F4 C4 Db4 Bb3 C4 G4 A4 │")
+}
+
+test "a passage that's too wide scrolls, as far as its end" {
+  expect screen_after("{theme}\r", (50, 24)).contains("2 more ▶")
+  expect screen_after("{theme}\r{right.repeat(9)}", (50, 24)).contains("│ ◀ 2 more │")
+  expect screen_after("{theme}\r{right.repeat(9)}{left}", (50, 24)).contains("◀ 1 more 1 more ▶")
+}
+
+test "Up and Down open the other matches, and Escape goes back with the melody kept" {
+  expect screen_after("{theme}\r{up}").contains("Vow (match 1 of 2)")
+  expect screen_after("{theme}\r{down}{down}").contains("Ambush (match 2 of 2)")
+  expect screen_after("{theme}\rcc{escape}") == screen_after(theme)
+  expect ui.highlighted_text(frame_after("{theme}\r{down}{escape}")).contains("Ambush")
+}
+
+test "Enter does nothing without a match" {
+  keys = each("", "\t", "{theme}cccc")
+  expect screen_after("{keys}\r") == screen_after(keys)
+}
+
+test "no keys make it panic, on a screen of any size" (choices: List<u8>, columns: u8, rows: u8) {
+  all_keys = "abcdefg#-',uds\t\r\r".chars.map(char => "{char}") + [up, down, left, right, backspace]
+  keys = choices.first_items(30).map(choice => all_keys[choice % all_keys.size]).join("")
+  expect frame_after("{keys}\r", (columns, rows % 40)).columns == columns
 }

@@ -1,0 +1,68 @@
+// Works out where the notes of both melodies go when they're drawn together.
+import ./alignment { Mark }
+import ./part { Note }
+import ./passage { Passage }
+import ./query { Direction }
+import ./tapping { Tapping }
+
+// A height on the chart, in halves of a semitone. An up or a down that the cue doesn't share has no
+// pitch, so it's drawn one level from the tap before it.
+pub type Level = Int
+
+pub data Dot { label: Text, level: Level }
+
+// One column of the chart. A note of the cue from just outside the passage has no mark.
+pub data Slot { mark: Mark? = none, note: Note? = none, tap: Dot? = none }
+
+pub fn level_of(note: Note) -> Level { 2 * Int(note.pitch.number()) }
+
+// The taps are moved to the passage's key. There are up to `context` more notes at each end.
+pub fn slots(place: Passage, notes: [Note], tapped: Tapping, context: Size) -> List<Slot> {
+  labels = tapped.labels()
+  var end = place.columns[0].note, level = 0
+  var laid = notes[..end].last_items(context).map(note => Slot { note })
+  for column in place.columns {
+    var slot = Slot { mark: column.mark }
+    if column.mark.notes > 0 { slot.note = notes[column.note] }
+    if column.mark.taps > 0 {
+      level = match place.key {
+        :moved(semitones) => 2 * (Int(tapped.pitches[column.tap].number()) + semitones)
+        :starts_on(_) if column.mark is :fits => level_of(notes[column.note])
+        :starts_on(_) => level + nudge(tapped.directions[column.tap - 1])
+      }
+
+      slot.tap = Dot { label: labels[column.tap], level }
+    }
+
+    laid.push(slot)
+    end += column.mark.notes
+  }
+
+  laid + notes[end..].first_items(context).map(note => Slot { note })
+}
+
+table nudge(direction: Direction) -> Int {
+  :up   => 1
+  :down => -1
+  :same => 0
+}
+
+// Returns a row below `height` for each level in use, with the highest in row 0. There's a row for
+// each semitone if they fit. Otherwise the gaps are closed, and at worst levels share rows.
+pub fn rows(laid: [Slot], height: Size) -> Map<Level, Int> {
+  require height > 0
+
+  var levels = laid.filter_map(slot => slot.note.map(note => level_of(note)))
+    + laid.filter_map(slot => slot.tap?.level)
+  levels.sort_by(level => -level)
+  levels.dedup()
+
+  var spaced = Map<Level, Int>(), closed = Map<Level, Int>(), row = 0
+  for rank, level in levels {
+    if rank > 0 { row += (levels[rank - 1] - level).ceil_div(2) }
+    spaced[level] = row
+    closed[level] = rank * min(height, levels.size) / levels.size
+  }
+
+  if row < height { spaced } else { closed }
+}

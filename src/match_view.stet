@@ -1,0 +1,134 @@
+// The screen of an opened match, which draws both melodies together.
+import extra/term_ui as ui
+import extra/tui { Frame, Style }
+import ./app { App }
+import ./chart { Slot }
+import ./marks
+import ./search { Match }
+
+const bold = Style { bold: true }
+const dim = Style { dim: true }
+const cue_style = Style { color: :cyan }
+
+// The columns at the left for the names of the rows, and those that a note such as F##4 needs.
+const margin = 5
+const narrowest_slot = 5
+const widest_slot = 8
+const context_notes = 2
+
+// The bar numbers are above the pitches. Below are a blank, each melody's names and the marks.
+const rows_above = 1
+const rows_below = 4
+
+pub fn show(edit state: App, found: Match) {
+  library = copy state.library
+  music = library.cues[found.cue]
+  place = state.passage(found)
+  title = "{music.title} (match {state.selected + 1} of {state.matches.size})"
+  ui.panel(title, height: :fill, padding: (1, 0), () => {
+    ui.label("{place.instrument}, {place.bars_text()}: {place.key.text()}", style: bold)
+    ui.row(gap: 2, () => {
+      ui.label(place.slips_text())
+      ui.label(music.file, style: dim, align: :right, width: :fill)
+    })
+
+    ui.with_size((width, _) => scrolling_chart(edit state, found, width))
+    ui.row(() => {
+      ui.label("━━ the cue  ", style: cue_style)
+      ui.styled_text(marks.legend(), wraps: false)
+    })
+  })
+
+  if ui.is_pressed(:up) and state.selected > 0 { state.open(state.selected - 1) }
+  if ui.is_pressed(:down) { state.open(state.selected + 1) }
+  if ui.is_pressed(:escape) or ui.is_pressed(:enter) { state.close() }
+  ui.label("Esc back  ↑↓ other cues  ←→ scroll  q quit", style: dim)
+}
+
+fn scrolling_chart(edit state: App, found: Match, width: Size) {
+  place = state.passage(found)
+  room = max((width - margin) / narrowest_slot, 1)
+  context = ((room - place.columns.size) / 2).clamp(0, context_notes)
+  notes = state.library.cues[found.cue].parts[found.part].notes
+  slots = chart.slots(place, notes, state.tapping, context)
+
+  last_scroll = max(slots.size - room, 0)
+  first = min(state.scroll, last_scroll)
+  if ui.is_pressed(:left) { state.scroll = max(first - 1, 0) }
+  if ui.is_pressed(:right) { state.scroll = min(first + 1, last_scroll) }
+  ui.canvas((edit frame) => draw_chart(edit frame, slots, first, min(first + room, slots.size)))
+}
+
+// Draws the slots from `first` up to `end`. All of them decide the rows, so scrolling moves none.
+fn draw_chart(edit frame: Frame, slots: [Slot], first: Size, end: Size) {
+  rows = chart.rows(slots, max(frame.rows - rows_above - rows_below, 1))
+  height = (rows.values().max() else panic("a passage has a note")) + 1
+  width = ((frame.columns - margin) / (end - first)).clamp(narrowest_slot, widest_slot)
+  top = max((frame.rows - rows_above - height - rows_below) / 2, 0)
+  grid = Grid { rows, top, names_row: top + rows_above + height + 1, width }
+
+  grid.draw_guides(edit frame, slots, width * (end - first))
+  var bar: Int? = none
+  for at, slot in slots[first..end] {
+    column = margin + at * width
+    if slot.note is some(note) and bar != note.bar {
+      grid.draw_bar(edit frame, column, note.bar, has_line: bar is not none)
+      bar = note.bar
+    }
+
+    grid.draw_slot(edit frame, column + 1, slot)
+  }
+
+  if first > 0 { frame.put(0, grid.names_row - 1, "◀ {first} more", bold) }
+  if end < slots.size {
+    more = "{slots.size - end} more ▶"
+    frame.put(frame.columns - more.char_count(), grid.names_row - 1, more, bold)
+  }
+}
+
+// `top` is the row of the bar numbers, and `width` is that of a slot.
+data Grid { rows: Map<chart.Level, Int>, top: Int, names_row: Int, width: Int }
+
+fn Grid.row_of(self, level: chart.Level) -> Int {
+  @top + rows_above + (@rows.get(level) else panic("every level in use has a row"))
+}
+
+fn Grid.draw_guides(self, edit frame: Frame, slots: [Slot], length: Int) {
+  frame.put(0, @top, "Bar", dim)
+  frame.put(0, @names_row, "Cue", cue_style)
+  frame.put(0, @names_row + 1, "You", Style {})
+  for note in slots.filter_map(slot => slot.note) {
+    level = chart.level_of(note)
+    is_shared = @rows.any((other, _) => other != level and @row_of(other) == @row_of(level))
+    name = if is_shared { "" } else { "{note.pitch}" }
+    frame.put(0, @row_of(level), name.pad_end(margin) + "┈".repeat(length), dim)
+  }
+}
+
+fn Grid.draw_bar(self, edit frame: Frame, column: Int, bar: Int, has_line: Bool) {
+  frame.put(column + 1, @top, "{bar}", bold)
+  if has_line {
+    for row in @top..@names_row - 1 { frame.put(column, row, "│", dim) }
+  }
+}
+
+fn Grid.draw_slot(self, edit frame: Frame, column: Int, slot: Slot) {
+  middle = column + (@width - 2) / 2
+  if slot.note is some(note) {
+    style = if slot.mark is none { dim } else { cue_style }
+    frame.put(column, @row_of(chart.level_of(note)), "━".repeat(@width - 1), style)
+    put_centered(edit frame, middle, @names_row, "{note.pitch}", style)
+  }
+
+  mark = slot.mark else return
+  level = slot.tap?.level else chart.level_of(slot.note else panic("an ornament is a note"))
+  frame.put(middle, @row_of(level), marks.symbol(mark), marks.style(mark))
+  frame.put(middle, @names_row + 2, marks.symbol(mark), marks.style(mark))
+  if slot.tap is some(tap) {
+    put_centered(edit frame, middle, @names_row + 1, tap.label, marks.style(mark))
+  }
+}
+
+fn put_centered(edit frame: Frame, middle: Int, row: Int, text: Str, style: Style) {
+  frame.put(middle - (text.char_count() - 1) / 2, row, text, style)
+}
