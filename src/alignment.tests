@@ -36,11 +36,20 @@ test "the marks cover every tap and a run of notes, and there's one for each sli
 
 test "a pitch is marked wrong only if it is" (case: Case) {
   if case.is_shape { return }
-  found = fit.best(case.query(), case.line()) else return
-  shift = case.notes[found.anchors[0].note] - case.taps[found.anchors[0].tap]
-  for column in columns(found, case.taps.size, case.notes.size) {
-    if column.mark is :fits | :wrong {
-      expect (case.notes[column.note] == case.taps[column.tap] + shift) == (column.mark is :fits)
+  for found in fit.all(case.query(), case.line()) {
+    shift = case.notes[found.anchors[0].note] - case.taps[found.anchors[0].tap]
+    for column in columns(found, case.taps.size, case.notes.size) {
+      if column.mark is :fits | :wrong {
+        expect (case.notes[column.note] == case.taps[column.tap] + shift) == (column.mark is :fits)
+      }
     }
   }
+}
+
+test "no note is in two passages" (case: Case) {
+  notes = fit.all(case.query(), case.line())
+    .flat_map(found => columns(found, case.taps.size, case.notes.size))
+    .filter(column => column.mark is not :missing)
+    .map(column => column.note)
+  expect Set.of(notes).size == notes.size
 }

@@ -15,7 +15,9 @@ pub type App {
   pub readonly matches: Frozen<List<Match>> = Frozen.of([]),
   // A row of the list.
   pub readonly selected: Size = 0,
-  pub readonly opened: Match? = none,
+  // The passages of the opened cue, and which of them is shown. It's empty if no cue is open.
+  pub readonly places: Frozen<List<Match>> = Frozen.of([]),
+  pub readonly place: Size = 0,
   // How many of the opened match's notes have been scrolled off to the left.
   pub scroll: Size = 0,
 }
@@ -57,12 +59,21 @@ pub fn App.select(edit self, row: Size) {
 
 // Does nothing if that row has no match.
 pub fn App.open(edit self, row: Size) {
-  @opened = @matches.get(row) else return
-  @selected = row
-  @scroll = 0
+  wanted = @query() else return
+  found = @matches.get(row) else return
+  @places = Frozen.of(@library.places(wanted, found.cue))
+  (@selected, @place, @scroll) = (row, 0, 0)
 }
 
-pub fn App.close(edit self) { @opened = none }
+pub fn App.opened(self) -> Match? { @places.get(@place) }
+
+// Goes so many passages on in the opened cue, and round to the first after the last.
+pub fn App.move_place(edit self, steps: Int) {
+  if @places.is_empty() { return }
+  (@place, @scroll) = ((@place + steps).floor_mod(@places.size), 0)
+}
+
+pub fn App.close(edit self) { @places = Frozen.of([]) }
 
 pub fn App.passage(self, found: Match) -> Passage {
   passage.describe(found.fit, @library.cues[found.cue].parts[found.part], @tapping)

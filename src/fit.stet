@@ -44,6 +44,33 @@ pub fn best(query: Query, line: [Height]) -> Fit? {
   trace_back(query, line, rows, try found)
 }
 
+// Returns the fits that don't overlap a better one, beginning with the one that `best` finds.
+pub fn all(query: Query, line: [Height]) -> List<Fit> {
+  rows = fill_table(query, line)
+  var endings = List<Ending>()
+  for tap in reverse max(rows.size - 1 - most_slips, 0)..rows.size {
+    for note in 0..line.size {
+      if ending_at(query, rows, tap, note) is some(ending) { endings.push(ending) }
+    }
+  }
+
+  endings.sort_by(ending => ending.slips)
+  var fits = List<Fit>(), is_taken = List.filled(line.size, false)
+  for ending in endings {
+    if is_taken[ending.note] { continue }
+    found = trace_back(query, line, rows, ending)
+
+    // The passage includes the wrong notes at its ends.
+    start = max(found.anchors[0].note - found.anchors[0].tap, 0)
+    end = min(ending.note + rows.size - ending.tap, line.size)
+    if is_taken[start..end].has(true) { continue }
+    is_taken[start..end].fill(true)
+    fits.push(found)
+  }
+
+  fits
+}
+
 // The cell of a fit's last anchor, and the slips of the whole fit.
 data Ending { tap: Size, note: Size, slips: Slips }
 

@@ -18,3 +18,7 @@ fn lines_of(music: Cue) -> Lines {
 }
 
 pub fn Library.search(self, wanted: Query) -> List<Match> { search.rank(wanted, @lines) }
+
+pub fn Library.places(self, wanted: Query, cue: Size) -> List<Match> {
+  search.places(wanted, cue, @lines[cue])
+}

@@ -64,3 +64,16 @@ test "one more tap never adds a cue" (case: Case, cues: List<Tune>) {
   before = library.search(shorter.query()).map(found => found.cue)
   expect library.search(case.query()).all(found => before.has(found.cue))
 }
+
+test "a cue's passages are in all of its instruments, exact ones first" {
+  library = library_of(["Oboe: C4 G4 F#4 E4 | C4 G4 F4 E4 | D4 A4 G4 F#4\nTuba: r | F1 C2 Bb1 A1"])
+  places = library.places(by_pitch("C4 G4 F4 E4"), 0)
+  expect places.map(found => "{found.part} {found.fit.anchors[0].note} {found.fit.slips}")
+    == ["0 4 0", "0 8 0", "1 0 0", "0 0 1"]
+}
+
+test "a cue opens at the passage that the list shows" (case: Case, tunes: List<Tune>) {
+  parts = List.filled_by(tunes.size, at => "Harp {at}: {spelled(tunes[at].notes, tunes[at].shift)}")
+  library = library_of([parts.join("\n")])
+  expect library.places(case.query(), 0).first() == library.search(case.query()).first()
+}

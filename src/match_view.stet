@@ -28,7 +28,7 @@ pub fn show(edit state: App, found: Match) {
   ui.panel(title, height: :fill, padding: (1, 0), () => {
     ui.label("{place.instrument}, {place.bars_text()}: {place.key.text()}", style: bold)
     ui.row(gap: 2, () => {
-      ui.label(place.slips_text())
+      ui.label("Passage {state.place + 1} of {state.places.size}: {place.slips_text()}")
       ui.label(music.file, style: dim, align: :right, width: :fill)
     })
 
@@ -41,8 +41,10 @@ pub fn show(edit state: App, found: Match) {
 
   if ui.is_pressed(:up) and state.selected > 0 { state.open(state.selected - 1) }
   if ui.is_pressed(:down) { state.open(state.selected + 1) }
+  if ui.is_pressed(:char('n')) { state.move_place(1) }
+  if ui.is_pressed(:char('p')) { state.move_place(-1) }
   if ui.is_pressed(:escape) or ui.is_pressed(:enter) { state.close() }
-  ui.label("Esc back  ↑↓ other cues  ←→ scroll  q quit", style: dim)
+  ui.label("Esc back  ↑↓ other cues  n p other passages  ←→ scroll  q quit", style: dim)
 }
 
 fn scrolling_chart(edit state: App, found: Match, width: Size) {

@@ -30,3 +30,14 @@ fn best_in_cue(query: Query, cue: Size, lines: Lines) -> Match? {
 
   best
 }
+
+// Returns every passage of one cue that fits, with the fewest slips first.
+pub fn places(query: Query, cue: Size, lines: Lines) -> List<Match> {
+  var matches = List<Match>()
+  for part, line in lines {
+    for found in fit.all(query, line) { matches.push(Match { cue, part, fit: found }) }
+  }
+
+  matches.sort_by(each => each.fit.slips)
+  matches
+}

@@ -14,7 +14,7 @@ const dim = Style { dim: true }
 
 // This runs again after every key, so change the state only inside a handler.
 pub fn show(edit state: App) {
-  if state.opened is some(found) {
+  if state.opened() is some(found) {
     match_view.show(edit state, found)
   } else {
     search_screen(edit state)

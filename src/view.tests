@@ -91,7 +91,7 @@ test "Enter draws both melodies, with the bars, the instrument, the key and ever
   expect frame_after("{theme}{down}\r", (70, 21)).text().trim_end() == """
     ╭ Ambush (match 2 of 2) ─────────────────────────────────────────────╮
     │ Oboe, bars 2-4: down a tone (2 semitones)                          │
-    │ 1 wrong, 1 missing, 1 ornament                                     │
+    │ Passage 1 of 1: 1 wrong, 1 missing, 1 ornament                     │
     │                                                                    │
     │ Bar   2                  │3             │4                         │
     │ A4   ┈┈┈┈┈┈┈┈┈┈┈┈┈┈┈┈━━━━│┈┈┈┈┈┈┈┈┈┈┈┈┈┈│┈┈┈┈┈┈┈┈┈┈┈┈┈┈┈┈┈┈┈       │
@@ -109,7 +109,7 @@ test "Enter draws both melodies, with the bars, the instrument, the key and ever
     │                                                                    │
     │ ━━ the cue  ● fits  × wrong  ? missing  + ornament                 │
     ╰────────────────────────────────────────────────────────────────────╯
-    Esc back  ↑↓ other cues  ←→ scroll  q quit
+    Esc back  ↑↓ other cues  n p other passages  ←→ scroll  q quit
     """
 }
 
@@ -139,13 +139,22 @@ test "Up and Down open the other matches, and Escape goes back with the melody k
   expect ui.highlighted_text(frame_after("{theme}\r{down}{escape}")).contains("Ambush")
 }
 
+test "n and p go round the passages of the opened cue" {
+  opened = "cd{left}\r"
+  expect screen_after(opened).contains("Oboe, bar 2: up a 4th (5 semitones) │\n│ Passage 1 of 3")
+  expect screen_after("{opened}n").contains("Oboe, bar 4: down a tone (2 semitones) │\n│ Passage 2")
+  expect screen_after("{opened}nnn") == screen_after(opened)
+  expect screen_after("{opened}p") == screen_after("{opened}nn")
+}
+
 test "Enter does nothing without a match" {
   keys = each("", "\t", "{theme}cccc")
   expect screen_after("{keys}\r") == screen_after(keys)
 }
 
 test "no keys make it panic, on a screen of any size" (choices: List<u8>, columns: u8, rows: u8) {
-  all_keys = "abcdefg#-',uds\t\r\r".chars.map(char => "{char}") + [up, down, left, right, backspace]
+  all_keys =
+    "abcdefg#-',udsnp\t\r\r".chars.map(char => "{char}") + [up, down, left, right, backspace]
   keys = choices.first_items(30).map(choice => all_keys[choice % all_keys.size]).join("")
   expect frame_after("{keys}\r", (columns, rows % 40)).columns == columns
 }
