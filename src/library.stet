@@ -1,11 +1,27 @@
 // The cues that can be searched.
 import unicode
 import ./cue { Cue }
-import ./query { Query }
+import ./part { Part }
+import ./pitch { Pitch }
+import ./query { Forgiveness, Height, Query }
 import ./search { Lines, Match }
 
 // The cues are in order of their titles, and `lines` has each one's notes without their key.
 pub type Library { pub readonly cues: List<Cue>, pub readonly lines: List<Lines> }
+  claim @lines.size == @cues.size
+  claim every at in 0..@cues.size { are_lines_of(@cues[at], @lines[at]) }
+
+// Each line is the notes of one instrument, and no others.
+spec fn are_lines_of(music: Cue, lines: Lines) -> Bool {
+  lines.size == music.parts.size
+    and every at in 0..lines.size { is_line_of(music.parts[at], lines[at]) }
+}
+
+spec fn is_line_of(played: Part, line: [Height]) -> Bool {
+  line.size == played.notes.size and every at in 0..line.size {
+    line[at] == played.notes[at].pitch.number() - played.notes[0].pitch.number()
+  }
+}
 
 pub fn Library.new(take cues: List<Cue>) -> Library {
   cues.sort_by(each => unicode.lower(each.title))
@@ -14,6 +30,8 @@ pub fn Library.new(take cues: List<Cue>) -> Library {
 }
 
 fn lines_of(music: Cue) -> Lines {
+  claim are_lines_of(music, result)
+
   music.parts.map(each => query.heights(each.notes.map(note => note.pitch)))
 }
 
@@ -21,4 +39,39 @@ pub fn Library.search(self, wanted: Query) -> List<Match> { search.rank(wanted, 
 
 pub fn Library.places(self, wanted: Query, cue: Size) -> List<Match> {
   search.places(wanted, cue, @lines[cue])
+}
+
+// The two cues are the same, except that each instrument may be in another key.
+spec fn is_same_music(original: Cue, moved: Cue) -> Bool {
+  moved.parts.size == original.parts.size
+    and every at in 0..moved.parts.size { has_same_intervals(original.parts[at], moved.parts[at]) }
+}
+
+spec fn has_same_intervals(original: Part, moved: Part) -> Bool {
+  moved.notes.size == original.notes.size and every at in 0..moved.notes.size {
+    moved.notes[at].pitch.number() - original.notes[at].pitch.number()
+      == moved.notes[0].pitch.number() - original.notes[0].pitch.number()
+  }
+}
+
+pub proof fn moving_cues_changes_no_rank(original: Library, moved: Library, wanted: Query) {
+  require moved.cues.size == original.cues.size
+  require every at in 0..moved.cues.size { is_same_music(original.cues[at], moved.cues[at]) }
+  claim moved.search(wanted) == original.search(wanted)
+
+  prove moved.lines == original.lines
+}
+
+pub proof fn moving_the_melody_changes_no_rank(
+  library: Library,
+  original: [Pitch],
+  moved: [Pitch],
+  semitones: Int,
+  forgiveness: Forgiveness,
+) {
+  require query.is_transposed(original, moved, semitones)
+  claim library.search(Query { melody: :pitches(query.heights(moved)), forgiveness })
+    == library.search(Query { melody: :pitches(query.heights(original)), forgiveness })
+
+  query.heights_ignore_the_key(original, moved, semitones)
 }

@@ -19,8 +19,32 @@ pub fn Part.new(instrument: Str, chords: [Chord]) -> Part {
 
 // Returns the top note of each chord, unless it's only held over from the chord before.
 fn melody_of(chords: [Chord]) -> List<Note> {
+  // No note is the far end of a tie, and no chord is counted twice.
+  claim every note in result {
+    note.chord < chords.size
+      and note.bar == chords[note.chord].bar
+      and is_top(chords[note.chord], note.pitch)
+      and not is_tied_over(chords, note.chord, note.pitch)
+  }
+
+  claim every at in 1..result.size { result[at - 1].chord < result[at].chord }
+
+  // Every top note that's struck is there.
+  claim every at in 0..chords.size {
+    if is_struck(chords, at) {
+      any note in result { note.chord == at }
+    }
+  }
+
   var notes = List<Note>()
   for at, chord in chords {
+    invariant every note in notes { note.chord < at }
+    invariant every done in 0..at {
+      if is_struck(chords, done) {
+        any note in notes { note.chord == done }
+      }
+    }
+
     top = chord.notes.max_by(note => note.pitch.number()) else continue
     is_held = at > 0 and chords[at - 1].holds(top.pitch)
     if not is_held {
@@ -29,6 +53,22 @@ fn melody_of(chords: [Chord]) -> List<Note> {
   }
 
   notes
+}
+
+spec fn is_top(chord: Chord, top: Pitch) -> Bool {
+  (any note in chord.notes { note.pitch == top })
+    and every note in chord.notes { note.pitch.number() <= top.number() }
+}
+
+spec fn is_tied_over(chords: [Chord], at: Int, held: Pitch) -> Bool {
+  0 < at < chords.size
+    and any note in chords[at - 1].notes { note.is_tied and note.pitch.number() == held.number() }
+}
+
+spec fn is_struck(chords: [Chord], at: Int) -> Bool {
+  0 <= at < chords.size and any note in chords[at].notes {
+    is_top(chords[at], note.pitch) and not is_tied_over(chords, at, note.pitch)
+  }
 }
 
 fn Chord.holds(self, held: Pitch) -> Bool {

@@ -9,8 +9,21 @@ pub type Height = i16 where -255 <= it <= 255
 
 // Takes the key out of a melody.
 pub fn heights(pitches: [Pitch]) -> List<Height> {
+  claim result.size == pitches.size
+  claim every at in 0..pitches.size { result[at] == pitches[at].number() - pitches[0].number() }
+
   first = pitches.first() else return []
   pitches.map(each => Height(first.interval_to(each)))
+}
+
+pub spec fn is_transposed(original: [Pitch], moved: [Pitch], semitones: Int) -> Bool {
+  moved.size == original.size
+    and every at in 0..original.size { moved[at].number() == original[at].number() + semitones }
+}
+
+pub proof fn heights_ignore_the_key(original: [Pitch], moved: [Pitch], semitones: Int) {
+  require is_transposed(original, moved, semitones)
+  claim heights(moved) == heights(original)
 }
 
 pub type Direction = up | down | same
