@@ -3,6 +3,8 @@
 // It fills a table with a row for each tap and a cell for each note, which holds the fewest slips
 // with which that tap can land on that note. Only the intervals between notes are compared, so one
 // table covers every key.
+part fit_rules, fit_proofs
+
 import ./query { Height, Query, Slips, most_slips }
 
 // A tap that lands on the right note. `slips` counts all of those before it.
@@ -32,31 +34,29 @@ data Link {
 
 // Returns the fit with the fewest slips, or none if the melody doesn't fit.
 pub fn best(query: Query, line: [Height]) -> Fit? {
-  rows = fill_table(query, line)
-  var found: Ending? = none
-  for tap in reverse max(rows.size - 1 - most_slips, 0)..rows.size {
-    note = rows[tap].find(lowest(rows[tap])) else continue
-    ending = ending_at(query, rows, tap, note) else continue
-    if found is some(other) and other.slips <= ending.slips { continue }
-    found = ending
+  claim if result is some(found) { is_fit(query, line, found) }
+  claim every other: Fit {
+    if is_fit(query, line, other) { result is some(found) and found.slips <= other.slips }
   }
 
-  trace_back(query, line, rows, try found)
+  rows = fill_table(query, line)
+  ending = best_ending(query, rows)
+  prove every other: Fit {
+    if is_fit(query, line, other) { ending is some(found) and found.slips <= other.slips }
+  } by {
+    admits_chain(query, line, rows, other.anchors, other.anchors.size - 1)
+  }
+
+  trace_back(query, line, rows, try ending)
 }
 
 // Returns the fits that don't overlap a better one, beginning with the one that `best` finds.
 pub fn all(query: Query, line: [Height]) -> List<Fit> {
-  rows = fill_table(query, line)
-  var endings = List<Ending>()
-  for tap in reverse max(rows.size - 1 - most_slips, 0)..rows.size {
-    for note in 0..line.size {
-      if ending_at(query, rows, tap, note) is some(ending) { endings.push(ending) }
-    }
-  }
+  claim every found in result { is_fit(query, line, found) }
 
-  endings.sort_by(ending => ending.slips)
+  rows = fill_table(query, line)
   var fits = List<Fit>(), is_taken = List.filled(line.size, false)
-  for ending in endings {
+  for ending in all_endings(query, rows) {
     if is_taken[ending.note] { continue }
     found = trace_back(query, line, rows, ending)
 
@@ -73,6 +73,62 @@ pub fn all(query: Query, line: [Height]) -> List<Fit> {
 
 // The cell of a fit's last anchor, and the slips of the whole fit.
 data Ending { tap: Size, note: Size, slips: Slips }
+
+spec fn is_ending(query: Query, rows: [List<Cell>], ending: Ending) -> Bool {
+  ending.tap < rows.size
+    and ending.note < rows[ending.tap].size
+    and ending.slips == rows[ending.tap][ending.note] + (rows.size - 1 - ending.tap)
+    and ending.slips <= query.allowance(rows.size - 1)
+}
+
+fn best_ending(query: Query, rows: [List<Cell>]) -> Ending? {
+  claim if result is some(found) { is_ending(query, rows, found) }
+  claim every tap in 0..rows.size {
+    every cell in rows[tap] {
+      slips = cell + (rows.size - 1 - tap)
+      if slips <= query.allowance(rows.size - 1) { result is some(found) and found.slips <= slips }
+    }
+  }
+
+  var found: Ending? = none
+  for tap in reverse max(rows.size - 1 - most_slips, 0)..rows.size {
+    invariant if found is some(ending) { is_ending(query, rows, ending) }
+    invariant every done in tap..rows.size {
+      every cell in rows[done] {
+        slips = cell + (rows.size - 1 - done)
+        if slips <= query.allowance(rows.size - 1) {
+          found is some(ending) and ending.slips <= slips
+        }
+      }
+    }
+
+    note = rows[tap].find(lowest(rows[tap])) else continue
+    ending = ending_at(query, rows, tap, note) else continue
+    if found is some(other) and other.slips <= ending.slips { continue }
+    found = ending
+  }
+
+  found
+}
+
+// Those with the fewest slips come first, and ties are in the order that `best_ending` prefers.
+fn all_endings(query: Query, rows: [List<Cell>]) -> List<Ending> {
+  claim every ending in result { is_ending(query, rows, ending) }
+
+  var endings = List<Ending>()
+  for tap in reverse max(rows.size - 1 - most_slips, 0)..rows.size {
+    invariant every ending in endings { is_ending(query, rows, ending) }
+
+    for note in 0..rows[tap].size {
+      invariant every ending in endings { is_ending(query, rows, ending) }
+
+      if ending_at(query, rows, tap, note) is some(ending) { endings.push(ending) }
+    }
+  }
+
+  endings.sort_by(ending => ending.slips)
+  endings
+}
 
 fn ending_at(query: Query, rows: [List<Cell>], tap: Size, note: Size) -> Ending? {
   last_tap = rows.size - 1
@@ -118,30 +174,94 @@ inline fn Link.reaches(self, source: [Cell], line: [Height], note: Size) -> Bool
 }
 
 fn fill_table(query: Query, line: [Height]) -> List<List<Cell>> {
+  claim result.size == query.tap_count() and has_size(line, result) and is_full(query, line, result)
+
   var rows = List<List<Cell>>()
-  for _ in 0..query.tap_count() { rows.push(next_row(query, line, rows)) }
+  for tap in 0..query.tap_count() {
+    invariant rows.size == tap and has_size(line, rows) and is_full(query, line, rows)
+
+    rows.push(next_row(query, line, rows))
+  }
+
   rows
 }
 
 fn next_row(query: Query, line: [Height], rows: [List<Cell>]) -> List<Cell> {
+  proved require rows.size < query.tap_count() and has_size(line, rows)
+  claim result.size == line.size and is_full_row(query, line, rows, rows.size, result)
+
   tap = rows.size
   var row = List.filled(line.size, if may_start_at(query, tap) { Cell(tap) } else { out_of_reach })
+  spec at_first = row
   for taps in 1..min(tap, most_slips + 1) + 1 {
-    source = rows[tap - taps]
-    fewest = lowest(source)
-    for notes in 1..most_slips + 2 {
-      link = link_to(query, tap, taps, notes)
-      if fewest <= link.budget { follow(link, source, line, edit row) }
+    invariant row.size == line.size and every note in 0..row.size { row[note] <= at_first[note] }
+    invariant every from: Anchor {
+      every to: Anchor {
+        if to.tap == tap
+            and tap - taps < from.tap
+            and can_follow(query, line, from, to)
+            and admits(rows[from.tap], from) {
+          admits(row, to)
+        }
+      }
     }
+
+    follow_links(query, line, tap, taps, rows[tap - taps], edit row)
   }
 
   row
+}
+
+// Follows every link to `row` from `source`, which is `taps` rows above it.
+fn follow_links(
+  query: Query,
+  line: [Height],
+  tap: Size,
+  taps: Stride,
+  source: [Cell],
+  edit row: [Cell],
+) {
+  require taps <= tap < query.tap_count(), source.size == line.size, row.size == line.size
+  claim every note in 0..row.size { row[note] <= (old row)[note] }
+  claim every from: Anchor {
+    every to: Anchor {
+      if to.tap == tap
+          and from.tap == tap - taps
+          and can_follow(query, line, from, to)
+          and admits(source, from) {
+        admits(row, to)
+      }
+    }
+  }
+
+  fewest = lowest(source)
+  for notes in 1..most_slips + 2 {
+    invariant every note in 0..row.size { row[note] <= (old row)[note] }
+    invariant every from: Anchor {
+      every to: Anchor {
+        if to.tap == tap
+            and from.tap == tap - taps
+            and to.note - from.note < notes
+            and can_follow(query, line, from, to)
+            and admits(source, from) {
+          admits(row, to)
+        }
+      }
+    }
+
+    link = link_to(query, tap, taps, notes)
+    if fewest <= link.budget { follow(link, source, line, edit row) }
+  }
 }
 
 // Lowers each cell of `row` that this link reaches with fewer slips. Nearly all of a search's time
 // is spent here.
 simd fn follow(link: Link, source: [Cell], line: [Height], edit row: [Cell]) {
   require source.size == line.size, row.size == line.size
+  claim every note in 0..row.size { row[note] <= (old row)[note] }
+  claim every note in link.notes..row.size {
+    if link.reaches(source, line, note) { row[note] <= source[note - link.notes] + link.slips }
+  }
 
   for note in link.notes..line.size {
     slips = source[note - link.notes] + u8(link.slips)
@@ -150,15 +270,28 @@ simd fn follow(link: Link, source: [Cell], line: [Height], edit row: [Cell]) {
 }
 
 simd fn lowest(row: [Cell]) -> Cell {
+  claim every cell in row { result <= cell }
+  claim result == out_of_reach or row.has(result)
+
   var fewest = out_of_reach
   for cell in row { fewest = min(fewest, cell) }
   fewest
 }
 
 fn trace_back(query: Query, line: [Height], rows: [List<Cell>], ending: Ending) -> Fit {
+  proved require rows.size == query.tap_count()
+    and has_size(line, rows)
+    and is_ending(query, rows, ending)
+  claim is_fit(query, line, result) and result.slips == ending.slips
+
   var anchor = Anchor { tap: ending.tap, note: ending.note, slips: rows[ending.tap][ending.note] }
   var anchors: List<Anchor> = [anchor]
+  spec last = anchor
   while anchor_before(query, line, rows, anchor) is some(earlier) {
+    invariant anchors.size > 0 and anchors[0] == anchor and anchors[anchors.size - 1] == last
+    invariant every each in anchors { is_inside(query, line, each) }
+    invariant every at in 1..anchors.size { can_follow(query, line, anchors[at - 1], anchors[at]) }
+
     anchors.insert(0, earlier)
     anchor = earlier
   }
@@ -172,6 +305,9 @@ fn trace_back(query: Query, line: [Height], rows: [List<Cell>], ending: Ending) 
 
 // Of two links that are as good, it takes the one that forgives fewer taps.
 fn anchor_before(query: Query, line: [Height], rows: [List<Cell>], anchor: Anchor) -> Anchor? {
+  proved require is_inside(query, line, anchor)
+  claim if result is some(earlier) { can_follow(query, line, earlier, anchor) }
+
   for taps in 1..min(anchor.tap, most_slips + 1) + 1 {
     source = rows[anchor.tap - taps]
     for notes in 1..min(anchor.note, most_slips + 1) + 1 {

@@ -1,0 +1,59 @@
+// Why the table misses no fit.
+part of fit
+
+spec fn has_size(line: [Height], rows: [List<Cell>]) -> Bool {
+  every row in rows { row.size == line.size }
+}
+
+// The row has a cell for this anchor, with no more slips than it has.
+spec fn admits(row: [Cell], anchor: Anchor) -> Bool {
+  anchor.note < row.size and row[anchor.note] <= anchor.slips
+}
+
+// `row` admits each anchor of its tap that could start a fit, or follow one that `rows` admit.
+spec fn is_full_row(
+  query: Query,
+  line: [Height],
+  rows: [List<Cell>],
+  tap: Int,
+  row: [Cell],
+) -> Bool {
+  (every first: Anchor {
+    if first.tap == tap and first.note < line.size and can_start(query, first) {
+      admits(row, first)
+    }
+  })
+    and every from: Anchor {
+      every to: Anchor {
+        if to.tap == tap
+            and can_follow(query, line, from, to)
+            and from.tap < rows.size
+            and admits(rows[from.tap], from) {
+          admits(row, to)
+        }
+      }
+    }
+}
+
+spec fn is_full(query: Query, line: [Height], rows: [List<Cell>]) -> Bool {
+  every tap in 0..rows.size { is_full_row(query, line, rows, tap, rows[tap]) }
+}
+
+proof fn admits_chain(
+  query: Query,
+  line: [Height],
+  rows: [List<Cell>],
+  anchors: [Anchor],
+  at: Int,
+) {
+  require rows.size == query.tap_count(), is_full(query, line, rows)
+  require is_chain(query, line, anchors), 0 <= at < anchors.size
+  claim admits(rows[anchors[at].tap], anchors[at])
+
+  prove is_full_row(query, line, rows, anchors[at].tap, rows[anchors[at].tap])
+
+  if at > 0 {
+    admits_chain(query, line, rows, anchors, at - 1)
+    prove can_follow(query, line, anchors[at - 1], anchors[at])
+  }
+}
