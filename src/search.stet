@@ -8,11 +8,62 @@ pub type Lines = List<List<Height>>
 // `cue` and `part` are positions, in the library and in that cue.
 pub data Match { cue: Size, part: Size, fit: Fit }
 
+// The match is a real fit, and lies within the line of one instrument.
+pub spec fn is_match(query: Query, lines: Lines, found: Match) -> Bool {
+  found.part < lines.size and fit.is_fit(query, lines[found.part], found.fit)
+}
+
+pub spec fn is_best_first(matches: [Match]) -> Bool {
+  every later in 0..matches.size {
+    every earlier in 0..later { matches[earlier].fit.slips <= matches[later].fit.slips }
+  }
+}
+
+// No passage of any of these lines fits with fewer slips.
+pub spec fn is_unbeaten(query: Query, lines: Lines, found: Match) -> Bool {
+  every line in lines {
+    every other: Fit {
+      if fit.is_fit(query, line, other) { found.fit.slips <= other.slips }
+    }
+  }
+}
+
+pub spec fn is_quoted(query: Query, lines: Lines) -> Bool {
+  any line in lines {
+    any other: Fit { fit.is_fit(query, line, other) }
+  }
+}
+
 // Returns the best match in each cue that has one, with the fewest slips first. Cues with as many
 // slips stay in the library's order.
 pub fn rank(query: Query, cues: [Lines]) -> List<Match> {
+  claim is_best_first(result)
+  claim every found in result {
+    found.cue < cues.size
+      and is_match(query, cues[found.cue], found)
+      and is_unbeaten(query, cues[found.cue], found)
+  }
+
+  claim every cue in 0..cues.size {
+    if is_quoted(query, cues[cue]) {
+      any found in result { found.cue == cue }
+    }
+  }
+
   var matches = List<Match>()
   for cue, lines in cues {
+    invariant every found in matches {
+      found.cue < cue
+        and is_match(query, cues[found.cue], found)
+        and is_unbeaten(query, cues[found.cue], found)
+    }
+
+    invariant every done in 0..cue {
+      if is_quoted(query, cues[done]) {
+        any found in matches { found.cue == done }
+      }
+    }
+
     if best_in_cue(query, cue, lines) is some(found) { matches.push(found) }
   }
 
@@ -21,8 +72,23 @@ pub fn rank(query: Query, cues: [Lines]) -> List<Match> {
 }
 
 fn best_in_cue(query: Query, cue: Size, lines: Lines) -> Match? {
+  claim if result is some(found) {
+    found.cue == cue and is_match(query, lines, found) and is_unbeaten(query, lines, found)
+  } else {
+    not is_quoted(query, lines)
+  }
+
   var best: Match? = none
   for part, line in lines {
+    invariant if best is some(found) { found.cue == cue and is_match(query, lines, found) }
+    invariant every done in 0..part {
+      every other: Fit {
+        if fit.is_fit(query, lines[done], other) {
+          best is some(found) and found.fit.slips <= other.slips
+        }
+      }
+    }
+
     found = fit.best(query, line) else continue
     if best is some(other) and other.fit.slips <= found.slips { continue }
     best = Match { cue, part, fit: found }
@@ -33,9 +99,14 @@ fn best_in_cue(query: Query, cue: Size, lines: Lines) -> Match? {
 
 // Returns every passage of one cue that fits, with the fewest slips first.
 pub fn places(query: Query, cue: Size, lines: Lines) -> List<Match> {
+  claim is_best_first(result)
+  claim every found in result { found.cue == cue and is_match(query, lines, found) }
+
   var matches = List<Match>()
   for part, line in lines {
-    for found in fit.all(query, line) { matches.push(Match { cue, part, fit: found }) }
+    invariant every found in matches { found.cue == cue and is_match(query, lines, found) }
+
+    matches.extend(fit.all(query, line).map(found => Match { cue, part, fit: found }))
   }
 
   matches.sort_by(each => each.fit.slips)
