@@ -1,0 +1,163 @@
+// What the rules of a fit mean for a composer, stated without them. If those rules were too strict
+// or too loose, these would be false.
+import ./fit { Anchor, Fit }
+import ./query { Height, Query }
+import ./search { Lines }
+
+// From `start` on, the line is the melody, note for note.
+pub spec fn is_exact_at(wanted: Query, line: [Height], start: Int) -> Bool {
+  wanted.tap_count() > 0
+    and 0 <= start <= line.size - wanted.tap_count()
+    and every tap in 1..wanted.tap_count() {
+      is_step(wanted, tap, line[start + tap] - line[start + tap - 1])
+    }
+}
+
+// The melody reaches this tap by rising so many semitones.
+pub spec fn is_step(wanted: Query, tap: Int, rise: Int) -> Bool {
+  0 < tap < wanted.tap_count() and match wanted.melody {
+    :pitches(tapped) => rise == tapped[tap] - tapped[tap - 1]
+    :shape(directions) => directions[tap - 1]
+      == if rise > 0 { :up } else if rise < 0 { :down } else { :same }
+  }
+}
+
+pub proof fn an_exact_quote_is_called_exact(wanted: Query, line: [Height], start: Size) {
+  require is_exact_at(wanted, line, start)
+  claim if fit.best(wanted, line) returns best { best is some(found) and found.slips == 0 }
+
+  anchors =
+    range_list(0, wanted.tap_count()).map(tap => Anchor { tap, note: start + tap, slips: 0 })
+  prove every at in 1..anchors.size {
+    fit.can_follow(wanted, line, anchors[at - 1], anchors[at])
+  } by {
+    prove is_step(wanted, at, line[start + at] - line[start + at - 1])
+  }
+
+  prove fit.is_fit(wanted, line, Fit { anchors, slips: 0 })
+}
+
+pub proof fn only_an_exact_quote_is_called_exact(wanted: Query, line: [Height], found: Fit) {
+  require fit.is_fit(wanted, line, found), found.slips == 0
+  claim is_exact_at(wanted, line, found.anchors[0].note)
+
+  anchors = found.anchors
+  prove every at in 0..anchors.size {
+    anchors[at].slips == 0 and anchors[at].tap == at and anchors[at].note == anchors[0].note + at
+  } by {
+    anchors_advance(wanted, line, anchors, at, anchors.size - 1)
+    no_slips_no_gaps(wanted, line, anchors, at)
+  }
+
+  prove anchors.size == wanted.tap_count()
+  prove every at in 1..anchors.size {
+    is_step(wanted, at, line[anchors[0].note + at] - line[anchors[0].note + at - 1])
+  } by {
+    prove fit.can_follow(wanted, line, anchors[at - 1], anchors[at])
+  }
+}
+
+// The notes that aren't forgiven are all in one key.
+pub proof fn a_fit_has_one_key(wanted: Query, line: [Height], found: Fit, at: Size) {
+  require fit.is_fit(wanted, line, found), at < found.anchors.size
+  claim if wanted.melody is :pitches(tapped) {
+    line[found.anchors[at].note] - tapped[found.anchors[at].tap]
+      == line[found.anchors[0].note] - tapped[found.anchors[0].tap]
+  }
+
+  if at > 0 {
+    a_fit_has_one_key(wanted, line, found, at - 1)
+    prove fit.can_follow(wanted, line, found.anchors[at - 1], found.anchors[at])
+  }
+}
+
+pub spec fn has_one_more_tap(longer: Query, shorter: Query) -> Bool {
+  longer.forgiveness == shorter.forgiveness
+    and shorter.tap_count() > 0
+    and longer.tap_count() == shorter.tap_count() + 1
+    and match longer.melody {
+      :pitches(all) => shorter.melody is :pitches(first) and first == all[..first.size]
+      :shape(all) => shorter.melody is :shape(first) and first == all[..first.size]
+    }
+}
+
+pub proof fn the_list_only_narrows(longer: Query, shorter: Query, cues: [Lines]) {
+  require has_one_more_tap(longer, shorter)
+  claim if search.rank(longer, cues) returns after {
+    if search.rank(shorter, cues) returns before {
+      every found in after {
+        any earlier in before { earlier.cue == found.cue }
+      }
+    }
+  }
+
+  prove every cue in 0..cues.size {
+    every line in cues[cue] {
+      every found: Fit {
+        if fit.is_fit(longer, line, found) { search.is_quoted(shorter, cues[cue]) }
+      }
+    }
+  } by {
+    fits_without_its_last_tap(longer, shorter, line, found)
+  }
+}
+
+proof fn fits_without_its_last_tap(longer: Query, shorter: Query, line: [Height], found: Fit) {
+  require has_one_more_tap(longer, shorter), fit.is_fit(longer, line, found)
+  claim any other: Fit { fit.is_fit(shorter, line, other) }
+
+  count = found.anchors.size
+  last = found.anchors[count - 1]
+  last_tap = shorter.tap_count() - 1
+  prove every at in 0..count - 1 { found.anchors[at].tap < last.tap } by {
+    anchors_advance(longer, line, found.anchors, at, count - 1)
+  }
+
+  if last.tap <= last_tap {
+    chain_is_kept(longer, shorter, line, found.anchors)
+    prove fit.is_fit(shorter, line, Fit { anchors: found.anchors, slips: found.slips - 1 })
+  } else if count > 1 {
+    anchors = found.anchors[..count - 1]
+    before = anchors[count - 2]
+    prove fit.can_follow(longer, line, before, last)
+    chain_is_kept(longer, shorter, line, anchors)
+    prove fit.is_fit(shorter, line, Fit { anchors, slips: before.slips + last_tap - before.tap })
+  } else {
+    // Only the last tap fitted, so let the first one fit in its place.
+    first = Anchor { tap: 0, note: last.note, slips: 0 }
+    prove fit.is_fit(shorter, line, Fit { anchors: [first], slips: last_tap })
+  }
+}
+
+proof fn chain_is_kept(longer: Query, shorter: Query, line: [Height], anchors: [Anchor]) {
+  require has_one_more_tap(longer, shorter), fit.is_chain(longer, line, anchors)
+  require every anchor in anchors { anchor.tap < shorter.tap_count() }
+  claim fit.is_chain(shorter, line, anchors)
+
+  prove every at in 1..anchors.size {
+    fit.can_follow(shorter, line, anchors[at - 1], anchors[at])
+  } by {
+    prove fit.can_follow(longer, line, anchors[at - 1], anchors[at])
+  }
+}
+
+proof fn anchors_advance(wanted: Query, line: [Height], anchors: [Anchor], from: Int, to: Int) {
+  require fit.is_chain(wanted, line, anchors), 0 <= from <= to < anchors.size
+  claim anchors[from].slips <= anchors[to].slips
+  claim from == to or anchors[from].tap < anchors[to].tap
+
+  if from < to {
+    anchors_advance(wanted, line, anchors, from, to - 1)
+    prove fit.can_follow(wanted, line, anchors[to - 1], anchors[to])
+  }
+}
+
+proof fn no_slips_no_gaps(wanted: Query, line: [Height], anchors: [Anchor], at: Int) {
+  require fit.is_chain(wanted, line, anchors), 0 <= at < anchors.size, anchors[at].slips == 0
+  claim anchors[at].tap == at and anchors[at].note == anchors[0].note + at
+
+  if at > 0 {
+    prove fit.can_follow(wanted, line, anchors[at - 1], anchors[at])
+    no_slips_no_gaps(wanted, line, anchors, at - 1)
+  }
+}
