@@ -1,5 +1,6 @@
 // Lays a melody along the passage that it fits, and marks every note.
 import ./fit { Anchor, Fit }
+import ./query { Height, Query }
 
 pub table Mark | taps: Size | notes: Size {
   fits         | 1          | 1
@@ -15,9 +16,34 @@ pub table Mark | taps: Size | notes: Size {
 pub data Column { mark: Mark, tap: Size, note: Size }
 
 pub fn columns(found: Fit, tap_count: Size, note_count: Size) -> List<Column> {
+  spec is_sound = is_in_order(found, tap_count, note_count)
+
+  // Only an anchor goes unmarked, and there's a mark for each slip.
+  claim if is_sound { only_anchors_fit(found, result) }
+
+  claim if is_sound { slips_in(result) == found.slips }
+
+  // No tap is left out, and no note of the passage is skipped or used twice.
+  claim if is_sound { is_unbroken(result, tap_count, note_count) }
+
   anchors = found.anchors
   var laid = List<Column>(), next = 0, tap = 0, note = max(anchors[0].note - anchors[0].tap, 0)
   while tap < tap_count {
+    invariant if is_sound and next < anchors.size {
+      tap <= anchors[next].tap
+        and note <= anchors[next].note
+        and slips_in(laid) + max(anchors[next].tap - tap, anchors[next].note - note)
+          == anchors[next].slips
+    }
+
+    invariant if is_sound and next >= anchors.size {
+      slips_in(laid) + tap_count - tap == found.slips
+    }
+
+    invariant if is_sound { tap <= tap_count and is_unbroken(laid, tap, note_count) }
+    invariant if laid.last() is some(last) { note == last.note + last.mark.notes }
+    invariant if is_sound { only_anchors_fit(found, laid) }
+
     mark: Mark = if next < anchors.size {
       mark_before(anchors[next], tap, note)
     } else if note < note_count {
@@ -42,4 +68,46 @@ fn mark_before(anchor: Anchor, tap: Size, note: Size) -> Mark {
   if taps_left > notes_left { return :missing }
   if taps_left < notes_left { return :ornament }
   if taps_left > 0 { :wrong } else { :fits }
+}
+
+pub spec fn only_anchors_fit(found: Fit, laid: [Column]) -> Bool {
+  every column in laid {
+    if column.mark is :fits {
+      any anchor in found.anchors { anchor.tap == column.tap and anchor.note == column.note }
+    }
+  }
+}
+
+pub spec fn slips_in(laid: [Column]) -> Int { laid.count(column => column.mark is not :fits) }
+
+// The columns hold so many taps in order, and a run of neighboring notes of one line.
+pub spec fn is_unbroken(laid: [Column], tap_count: Int, note_count: Int) -> Bool {
+  last = laid.last() else return tap_count == 0
+  laid[0].tap == 0
+    and last.tap + last.mark.taps == tap_count
+    and last.note + last.mark.notes <= note_count
+    and every at in 1..laid.size {
+      before = laid[at - 1]
+      laid[at].tap == before.tap + before.mark.taps
+        and laid[at].note == before.note + before.mark.notes
+    }
+}
+
+// All that `columns` needs to know about a fit.
+pub spec fn is_in_order(found: Fit, tap_count: Int, note_count: Int) -> Bool {
+  last = found.anchors.last() else return false
+  found.anchors[0].slips == found.anchors[0].tap
+    and found.slips == last.slips + (tap_count - 1 - last.tap)
+    and (every anchor in found.anchors { anchor.tap < tap_count and anchor.note < note_count })
+    and every at in 1..found.anchors.size {
+      taps = found.anchors[at].tap - found.anchors[at - 1].tap
+      notes = found.anchors[at].note - found.anchors[at - 1].note
+      min(taps, notes) > 0
+        and found.anchors[at].slips == found.anchors[at - 1].slips + max(taps, notes) - 1
+    }
+}
+
+pub proof fn every_fit_is_in_order(wanted: Query, line: [Height], found: Fit) {
+  require fit.is_fit(wanted, line, found)
+  claim is_in_order(found, wanted.tap_count(), line.size)
 }
