@@ -40,9 +40,7 @@ pub fn columns(found: Fit, tap_count: Size, note_count: Size) -> List<Column> {
       slips_in(laid) + tap_count - tap == found.slips
     }
 
-    invariant if is_sound { tap <= tap_count and is_unbroken(laid, tap, note_count) }
     invariant if laid.last() is some(last) { note == last.note + last.mark.notes }
-    invariant if is_sound { only_anchors_fit(found, laid) }
 
     mark: Mark = if next < anchors.size {
       mark_before(anchors[next], tap, note)

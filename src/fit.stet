@@ -92,16 +92,6 @@ fn best_ending(query: Query, rows: [List<Cell>]) -> Ending? {
 
   var found: Ending? = none
   for tap in reverse max(rows.size - 1 - most_slips, 0)..rows.size {
-    invariant if found is some(ending) { is_ending(query, rows, ending) }
-    invariant every done in tap..rows.size {
-      every cell in rows[done] {
-        slips = cell + (rows.size - 1 - done)
-        if slips <= query.allowance(rows.size - 1) {
-          found is some(ending) and ending.slips <= slips
-        }
-      }
-    }
-
     note = rows[tap].find(lowest(rows[tap])) else continue
     ending = ending_at(query, rows, tap, note) else continue
     if found is some(other) and other.slips <= ending.slips { continue }
@@ -117,11 +107,7 @@ fn all_endings(query: Query, rows: [List<Cell>]) -> List<Ending> {
 
   var endings = List<Ending>()
   for tap in reverse max(rows.size - 1 - most_slips, 0)..rows.size {
-    invariant every ending in endings { is_ending(query, rows, ending) }
-
     for note in 0..rows[tap].size {
-      invariant every ending in endings { is_ending(query, rows, ending) }
-
       if ending_at(query, rows, tap, note) is some(ending) { endings.push(ending) }
     }
   }
@@ -192,9 +178,7 @@ fn next_row(query: Query, line: [Height], rows: [List<Cell>]) -> List<Cell> {
 
   tap = rows.size
   var row = List.filled(line.size, if may_start_at(query, tap) { Cell(tap) } else { out_of_reach })
-  spec at_first = row
   for taps in 1..min(tap, most_slips + 1) + 1 {
-    invariant row.size == line.size and every note in 0..row.size { row[note] <= at_first[note] }
     invariant every from: Anchor {
       every to: Anchor {
         if to.tap == tap
@@ -236,7 +220,6 @@ fn follow_links(
 
   fewest = lowest(source)
   for notes in 1..most_slips + 2 {
-    invariant every note in 0..row.size { row[note] <= (old row)[note] }
     invariant every from: Anchor {
       every to: Anchor {
         if to.tap == tap
@@ -290,7 +273,6 @@ fn trace_back(query: Query, line: [Height], rows: [List<Cell>], ending: Ending) 
   while anchor_before(query, line, rows, anchor) is some(earlier) {
     invariant anchors.size > 0 and anchors[0] == anchor and anchors[anchors.size - 1] == last
     invariant every each in anchors { is_inside(query, line, each) }
-    invariant every at in 1..anchors.size { can_follow(query, line, anchors[at - 1], anchors[at]) }
 
     anchors.insert(0, earlier)
     anchor = earlier

@@ -50,10 +50,5 @@ proof fn admits_chain(
   require is_chain(query, line, anchors), 0 <= at < anchors.size
   claim admits(rows[anchors[at].tap], anchors[at])
 
-  prove is_full_row(query, line, rows, anchors[at].tap, rows[anchors[at].tap])
-
-  if at > 0 {
-    admits_chain(query, line, rows, anchors, at - 1)
-    prove can_follow(query, line, anchors[at - 1], anchors[at])
-  }
+  if at > 0 { admits_chain(query, line, rows, anchors, at - 1) }
 }

@@ -59,6 +59,7 @@ pub proof fn moving_cues_changes_no_rank(original: Library, moved: Library, want
   require every at in 0..moved.cues.size { is_same_music(original.cues[at], moved.cues[at]) }
   claim moved.search(wanted) == original.search(wanted)
 
+  // The search is given the same lines both times.
   prove moved.lines == original.lines
 }
 
@@ -73,5 +74,6 @@ pub proof fn moving_the_melody_changes_no_rank(
   claim library.search(Query { melody: :pitches(query.heights(moved)), forgiveness })
     == library.search(Query { melody: :pitches(query.heights(original)), forgiveness })
 
+  // The search is given the same heights both times.
   query.heights_ignore_the_key(original, moved, semitones)
 }

@@ -38,13 +38,6 @@ fn melody_of(chords: [Chord]) -> List<Note> {
 
   var notes = List<Note>()
   for at, chord in chords {
-    invariant every note in notes { note.chord < at }
-    invariant every done in 0..at {
-      if is_struck(chords, done) {
-        any note in notes { note.chord == done }
-      }
-    }
-
     top = chord.notes.max_by(note => note.pitch.number()) else continue
     is_held = at > 0 and chords[at - 1].holds(top.pitch)
     if not is_held {

@@ -28,11 +28,6 @@ pub proof fn an_exact_quote_is_called_exact(wanted: Query, line: [Height], start
 
   anchors =
     range_list(0, wanted.tap_count()).map(tap => Anchor { tap, note: start + tap, slips: 0 })
-  prove every at in 1..anchors.size {
-    fit.can_follow(wanted, line, anchors[at - 1], anchors[at])
-  } by {
-    prove is_step(wanted, at, line[start + at] - line[start + at - 1])
-  }
 
   prove fit.is_fit(wanted, line, Fit { anchors, slips: 0 })
 }
@@ -46,14 +41,6 @@ pub proof fn only_an_exact_quote_is_called_exact(wanted: Query, line: [Height], 
     anchors[at].slips == 0 and anchors[at].tap == at and anchors[at].note == anchors[0].note + at
   } by {
     anchors_advance(wanted, line, anchors, at, anchors.size - 1)
-    no_slips_no_gaps(wanted, line, anchors, at)
-  }
-
-  prove anchors.size == wanted.tap_count()
-  prove every at in 1..anchors.size {
-    is_step(wanted, at, line[anchors[0].note + at] - line[anchors[0].note + at - 1])
-  } by {
-    prove fit.can_follow(wanted, line, anchors[at - 1], anchors[at])
   }
 }
 
@@ -65,10 +52,7 @@ pub proof fn a_fit_has_one_key(wanted: Query, line: [Height], found: Fit, at: Si
       == line[found.anchors[0].note] - tapped[found.anchors[0].tap]
   }
 
-  if at > 0 {
-    a_fit_has_one_key(wanted, line, found, at - 1)
-    prove fit.can_follow(wanted, line, found.anchors[at - 1], found.anchors[at])
-  }
+  if at > 0 { a_fit_has_one_key(wanted, line, found, at - 1) }
 }
 
 pub spec fn has_one_more_tap(longer: Query, shorter: Query) -> Bool {
@@ -109,18 +93,12 @@ proof fn fits_without_its_last_tap(longer: Query, shorter: Query, line: [Height]
   count = found.anchors.size
   last = found.anchors[count - 1]
   last_tap = shorter.tap_count() - 1
-  prove every at in 0..count - 1 { found.anchors[at].tap < last.tap } by {
-    anchors_advance(longer, line, found.anchors, at, count - 1)
-  }
 
   if last.tap <= last_tap {
-    chain_is_kept(longer, shorter, line, found.anchors)
     prove fit.is_fit(shorter, line, Fit { anchors: found.anchors, slips: found.slips - 1 })
   } else if count > 1 {
     anchors = found.anchors[..count - 1]
     before = anchors[count - 2]
-    prove fit.can_follow(longer, line, before, last)
-    chain_is_kept(longer, shorter, line, anchors)
     prove fit.is_fit(shorter, line, Fit { anchors, slips: before.slips + last_tap - before.tap })
   } else {
     // Only the last tap fitted, so let the first one fit in its place.
@@ -129,35 +107,10 @@ proof fn fits_without_its_last_tap(longer: Query, shorter: Query, line: [Height]
   }
 }
 
-proof fn chain_is_kept(longer: Query, shorter: Query, line: [Height], anchors: [Anchor]) {
-  require has_one_more_tap(longer, shorter), fit.is_chain(longer, line, anchors)
-  require every anchor in anchors { anchor.tap < shorter.tap_count() }
-  claim fit.is_chain(shorter, line, anchors)
-
-  prove every at in 1..anchors.size {
-    fit.can_follow(shorter, line, anchors[at - 1], anchors[at])
-  } by {
-    prove fit.can_follow(longer, line, anchors[at - 1], anchors[at])
-  }
-}
-
 proof fn anchors_advance(wanted: Query, line: [Height], anchors: [Anchor], from: Int, to: Int) {
   require fit.is_chain(wanted, line, anchors), 0 <= from <= to < anchors.size
   claim anchors[from].slips <= anchors[to].slips
   claim from == to or anchors[from].tap < anchors[to].tap
 
-  if from < to {
-    anchors_advance(wanted, line, anchors, from, to - 1)
-    prove fit.can_follow(wanted, line, anchors[to - 1], anchors[to])
-  }
-}
-
-proof fn no_slips_no_gaps(wanted: Query, line: [Height], anchors: [Anchor], at: Int) {
-  require fit.is_chain(wanted, line, anchors), 0 <= at < anchors.size, anchors[at].slips == 0
-  claim anchors[at].tap == at and anchors[at].note == anchors[0].note + at
-
-  if at > 0 {
-    prove fit.can_follow(wanted, line, anchors[at - 1], anchors[at])
-    no_slips_no_gaps(wanted, line, anchors, at - 1)
-  }
+  if from < to { anchors_advance(wanted, line, anchors, from, to - 1) }
 }

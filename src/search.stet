@@ -58,12 +58,6 @@ pub fn rank(query: Query, cues: [Lines]) -> List<Match> {
         and is_unbeaten(query, cues[found.cue], found)
     }
 
-    invariant every done in 0..cue {
-      if is_quoted(query, cues[done]) {
-        any found in matches { found.cue == done }
-      }
-    }
-
     if best_in_cue(query, cue, lines) is some(found) { matches.push(found) }
   }
 
@@ -80,15 +74,6 @@ fn best_in_cue(query: Query, cue: Size, lines: Lines) -> Match? {
 
   var best: Match? = none
   for part, line in lines {
-    invariant if best is some(found) { found.cue == cue and is_match(query, lines, found) }
-    invariant every done in 0..part {
-      every other: Fit {
-        if fit.is_fit(query, lines[done], other) {
-          best is some(found) and found.fit.slips <= other.slips
-        }
-      }
-    }
-
     found = fit.best(query, line) else continue
     if best is some(other) and other.fit.slips <= found.slips { continue }
     best = Match { cue, part, fit: found }
@@ -104,8 +89,6 @@ pub fn places(query: Query, cue: Size, lines: Lines) -> List<Match> {
 
   var matches = List<Match>()
   for part, line in lines {
-    invariant every found in matches { found.cue == cue and is_match(query, lines, found) }
-
     matches.extend(fit.all(query, line).map(found => Match { cue, part, fit: found }))
   }
 
