@@ -16,3 +16,22 @@
 5. A tied note is never counted twice.
 6. A cue that quotes my melody, with no more slips than are forgiven, is never left out.
 7. Tapping one more note never adds a cue to the list.
+
+## Other rules
+- The list has one row for each cue. Cues with as many slips are in order of title, ignoring case.
+- Every slip counts the same, and each note of an ornament is a slip of its own.
+- Pitches are compared with their octaves, so one note in another octave is a wrong note. Spelling
+  doesn't matter: F#4 is Gb4, in a tie too.
+- A match may cross rests of any length.
+- An up, a down or a same is measured from the last note that fitted, over any ornaments. After a
+  wrong or missing tap, it's measured from the cue's note just before.
+- A cue's passages are shown with the fewest slips first. One that shares a note with a passage
+  that comes before it in that order isn't shown.
+- The list names a change of key without its whole octaves, and an opened match has them.
+- Switching to ups and downs starts from the shape of the pitches, unless some have been tapped
+  already. Each mode keeps its melody, and Esc clears both.
+- Instruments are the same only if their names are, including case.
+- A file that can't be read, or has a mistake such as a tie that leads nowhere, is left out whole.
+  The screen shows how many there are and the first, standard error has them all, and the exit code
+  is 1. If no cue is left, the screen doesn't open.
+- In a folder, hidden files and folders are passed over, and links to folders aren't followed.
