@@ -23,6 +23,13 @@ pub fn columns(found: Fit, tap_count: Size, note_count: Size) -> List<Column> {
 
   claim if is_sound { slips_in(result) == found.slips }
 
+  // Some tap does fit, and if that's the first, no note comes before it.
+  claim if is_sound { result.any(column => column.mark is :fits) }
+
+  claim if is_sound and found.anchors[0].tap == 0 {
+    result[0].mark is :fits and result[0].note == found.anchors[0].note
+  }
+
   // No tap is left out, and no note of the passage is skipped or used twice.
   claim if is_sound { is_unbroken(result, tap_count, note_count) }
 
@@ -41,6 +48,14 @@ pub fn columns(found: Fit, tap_count: Size, note_count: Size) -> List<Column> {
     }
 
     invariant if laid.last() is some(last) { note == last.note + last.mark.notes }
+    invariant if is_sound and next > 0 { laid.any(column => column.mark is :fits) }
+    invariant if is_sound and anchors[0].tap == 0 {
+      if laid.first() is some(first) {
+        first.mark is :fits and first.note == anchors[0].note
+      } else {
+        next == 0 and tap == 0 and note == anchors[0].note
+      }
+    }
 
     mark: Mark = if next < anchors.size {
       mark_before(anchors[next], tap, note)
@@ -108,4 +123,19 @@ pub spec fn is_in_order(found: Fit, tap_count: Int, note_count: Int) -> Bool {
 pub proof fn every_fit_is_in_order(wanted: Query, line: [Height], found: Fit) {
   require fit.is_fit(wanted, line, found)
   claim is_in_order(found, wanted.tap_count(), line.size)
+}
+
+pub spec fn never_goes_back(laid: [Column]) -> Bool {
+  every later in 0..laid.size {
+    every earlier in 0..later { comes_before(laid[earlier], laid[later]) }
+  }
+}
+
+spec fn comes_before(earlier: Column, later: Column) -> Bool {
+  earlier.tap + earlier.mark.taps <= later.tap and earlier.note + earlier.mark.notes <= later.note
+}
+
+pub proof fn columns_advance(laid: [Column], tap_count: Int, note_count: Int) {
+  require is_unbroken(laid, tap_count, note_count)
+  claim never_goes_back(laid)
 }

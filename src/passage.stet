@@ -1,7 +1,9 @@
 // A match as a musician would describe it: its instrument, its bars, its key and its slips.
+part passage_rules
+
 import ./alignment { Column, Mark }
 import ./fit { Fit }
-import ./part { Part }
+import ./part { Note, Part }
 import ./pitch { Pitch }
 import ./tapping { Tapping }
 
@@ -20,13 +22,30 @@ pub data Passage {
 }
 
 pub fn describe(found: Fit, played: Part, tapped: Tapping) -> Passage {
+  claim if is_heard_in(found, played, tapped) {
+    result.is_true_to(played, tapped) and alignment.slips_in(result.columns) == found.slips
+  }
+
   columns = alignment.columns(found, tapped.tap_count(), played.notes.size)
+  prove if is_heard_in(found, played, tapped) { alignment.never_goes_back(columns) } by {
+    alignment.columns_advance(columns, tapped.tap_count(), played.notes.size)
+  }
+
+  first = columns.first_where(column => column.mark.notes > 0) else panic("a fit has an anchor")
   last = columns.last_where(column => column.mark.notes > 0) else panic("a fit has an anchor")
+  prove if is_heard_in(found, played, tapped) {
+    every column in columns {
+      column.mark is :missing or first.note <= column.note <= last.note
+    }
+  }
+
+  prove columns.has(first) and columns.has(last)
+
   anchor = found.anchors[0]
   heard = played.notes[anchor.note].pitch
   Passage {
     instrument: played.instrument,
-    first_bar: played.notes[columns[0].note].bar,
+    first_bar: played.notes[first.note].bar,
     last_bar: played.notes[last.note].bar,
     key: match tapped.mode {
       :pitches => :moved(tapped.pitches[anchor.tap].interval_to(heard))
