@@ -161,10 +161,12 @@ inline fn Link.reaches(self, source: [Cell], line: [Height], note: Size) -> Bool
 
 fn fill_table(query: Query, line: [Height]) -> List<List<Cell>> {
   claim result.size == query.tap_count() and has_size(line, result) and is_full(query, line, result)
+  claim is_sound(query, line, result)
 
   var rows = List<List<Cell>>()
   for tap in 0..query.tap_count() {
     invariant rows.size == tap and has_size(line, rows) and is_full(query, line, rows)
+    invariant is_sound(query, line, rows)
 
     rows.push(next_row(query, line, rows))
   }
@@ -175,6 +177,7 @@ fn fill_table(query: Query, line: [Height]) -> List<List<Cell>> {
 fn next_row(query: Query, line: [Height], rows: [List<Cell>]) -> List<Cell> {
   proved require rows.size < query.tap_count() and has_size(line, rows)
   claim result.size == line.size and is_full_row(query, line, rows, rows.size, result)
+  claim is_sound_row(query, line, rows, rows.size, result)
 
   tap = rows.size
   var row = List.filled(line.size, if may_start_at(query, tap) { Cell(tap) } else { out_of_reach })
@@ -189,6 +192,8 @@ fn next_row(query: Query, line: [Height], rows: [List<Cell>]) -> List<Cell> {
         }
       }
     }
+
+    invariant is_sound_row(query, line, rows, tap, row)
 
     follow_links(query, line, tap, taps, rows[tap - taps], edit row)
   }
@@ -218,6 +223,12 @@ fn follow_links(
     }
   }
 
+  claim every to: Anchor {
+    if to.tap == tap and holds(row, to) {
+      holds(old row, to) or is_reached_from(query, line, tap - taps, source, to)
+    }
+  }
+
   fewest = lowest(source)
   for notes in 1..most_slips + 2 {
     invariant every from: Anchor {
@@ -232,7 +243,22 @@ fn follow_links(
       }
     }
 
+    invariant every to: Anchor {
+      if to.tap == tap and holds(row, to) {
+        holds(old row, to) or is_reached_from(query, line, tap - taps, source, to)
+      }
+    }
+
     link = link_to(query, tap, taps, notes)
+    prove every to: Anchor {
+      if to.tap == tap and link.leads_to(source, line, to.note, to.slips) {
+        is_reached_from(query, line, tap - taps, source, to)
+      }
+    } by {
+      from = Anchor { tap: tap - taps, note: to.note - notes, slips: source[to.note - notes] }
+      prove holds(source, from) and can_follow(query, line, from, to)
+    }
+
     if fewest <= link.budget { follow(link, source, line, edit row) }
   }
 }
@@ -244,6 +270,10 @@ simd fn follow(link: Link, source: [Cell], line: [Height], edit row: [Cell]) {
   claim every note in 0..row.size { row[note] <= (old row)[note] }
   claim every note in link.notes..row.size {
     if link.reaches(source, line, note) { row[note] <= source[note - link.notes] + link.slips }
+  }
+
+  claim every note in 0..row.size {
+    row[note] == (old row)[note] or link.leads_to(source, line, note, row[note])
   }
 
   for note in link.notes..line.size {
@@ -264,6 +294,7 @@ simd fn lowest(row: [Cell]) -> Cell {
 fn trace_back(query: Query, line: [Height], rows: [List<Cell>], ending: Ending) -> Fit {
   proved require rows.size == query.tap_count()
     and has_size(line, rows)
+    and is_sound(query, line, rows)
     and is_ending(query, rows, ending)
   claim is_fit(query, line, result) and result.slips == ending.slips
 
@@ -273,14 +304,15 @@ fn trace_back(query: Query, line: [Height], rows: [List<Cell>], ending: Ending) 
   while anchor_before(query, line, rows, anchor) is some(earlier) {
     invariant anchors.size > 0 and anchors[0] == anchor and anchors[anchors.size - 1] == last
     invariant every each in anchors { is_inside(query, line, each) }
+    invariant anchor.tap < rows.size and holds(rows[anchor.tap], anchor)
+    decreases anchor.tap
 
     anchors.insert(0, earlier)
     anchor = earlier
   }
 
-  if not (may_start_at(query, anchor.tap) and anchor.slips == anchor.tap) {
-    panic("a cell that no link reaches is the start of a fit")
-  }
+  // A cell that no link reaches is the start of a fit.
+  prove can_start(query, anchor)
 
   Fit { anchors, slips: ending.slips }
 }
@@ -288,11 +320,33 @@ fn trace_back(query: Query, line: [Height], rows: [List<Cell>], ending: Ending) 
 // Of two links that are as good, it takes the one that forgives fewer taps.
 fn anchor_before(query: Query, line: [Height], rows: [List<Cell>], anchor: Anchor) -> Anchor? {
   proved require is_inside(query, line, anchor)
-  claim if result is some(earlier) { can_follow(query, line, earlier, anchor) }
+    and rows.size == query.tap_count()
+    and has_size(line, rows)
+  claim if result is some(earlier) {
+    can_follow(query, line, earlier, anchor) and holds(rows[earlier.tap], earlier)
+  }
+
+  claim every from: Anchor {
+    if can_follow(query, line, from, anchor) and holds(rows[from.tap], from) { result is not none }
+  }
 
   for taps in 1..min(anchor.tap, most_slips + 1) + 1 {
+    invariant every from: Anchor {
+      if can_follow(query, line, from, anchor) and holds(rows[from.tap], from) {
+        from.tap <= anchor.tap - taps
+      }
+    }
+
     source = rows[anchor.tap - taps]
     for notes in 1..min(anchor.note, most_slips + 1) + 1 {
+      invariant every from: Anchor {
+        if can_follow(query, line, from, anchor)
+            and from.tap == anchor.tap - taps
+            and holds(source, from) {
+          from.note <= anchor.note - notes
+        }
+      }
+
       link = link_to(query, anchor.tap, taps, notes)
       slips = source[anchor.note - notes]
       if link.reaches(source, line, anchor.note) and slips + link.slips == anchor.slips {

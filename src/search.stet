@@ -37,6 +37,8 @@ pub spec fn is_quoted(query: Query, lines: Lines) -> Bool {
 // Returns the best match in each cue that has one, with the fewest slips first. Cues with as many
 // slips stay in the library's order.
 pub fn rank(query: Query, cues: [Lines]) -> List<Match> {
+  claim never panics
+  claim terminates
   claim is_best_first(result)
   claim every found in result {
     found.cue < cues.size
@@ -84,6 +86,8 @@ fn best_in_cue(query: Query, cue: Size, lines: Lines) -> Match? {
 
 // Returns every passage of one cue that fits, with the fewest slips first.
 pub fn places(query: Query, cue: Size, lines: Lines) -> List<Match> {
+  claim never panics
+  claim terminates
   claim is_best_first(result)
   claim every found in result { found.cue == cue and is_match(query, lines, found) }
 
