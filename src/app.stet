@@ -21,31 +21,59 @@ pub type App {
   // How many of the opened match's notes have been scrolled off to the left.
   pub scroll: Size = 0,
 }
+  // The list is the ranking of what's tapped now.
+  claim if query_for(@tapping, @forgiveness) is some(wanted) {
+    @matches.value == search.rank(wanted, @library.lines)
+  } else {
+    @matches.is_empty()
+  }
+  // An opened cue is the selected one, and its passages are for the same melody.
+  claim if not @places.is_empty() {
+    @place < @places.size
+      and query_for(@tapping, @forgiveness) is some(wanted)
+      and @matches.get(@selected) is some(chosen)
+      and @library.lines.get(chosen.cue) is some(lines)
+      and @places.value == search.places(wanted, chosen.cue, lines)
+  }
 
 pub fn App.new(take library: Library, take problems: List<Text>) -> App {
   App { library: Frozen.of(library), problems }
 }
 
 // Returns none until something has been tapped.
-pub fn App.query(self) -> Query? {
-  Query { melody: try @tapping.melody(), forgiveness: @forgiveness }
+pub fn App.query(self) -> Query? { query_for(@tapping, @forgiveness) }
+
+fn query_for(tapped: Tapping, forgiveness: Forgiveness) -> Query? {
+  claim if result is some(wanted) {
+    tapped.has_melody(wanted.melody) and wanted.forgiveness == forgiveness
+  } else {
+    tapped.is_blank()
+  }
+
+  Query { melody: try tapped.melody(), forgiveness }
 }
 
 pub fn App.tap(edit self, tap: Tap) {
-  @tapping.apply(tap)
-  @search()
+  var tapped = @tapping
+  tapped.apply(tap)
+  @search(tapped, @forgiveness)
 }
 
 // Goes so many levels toward forgiving more, unless there's no such level.
 pub fn App.forgive_more(edit self, levels: Int) {
-  @forgiveness = Forgiveness.all.get(Int(@forgiveness) + levels) else return
-  @search()
+  forgiveness = Forgiveness.all.get(Int(@forgiveness) + levels) else return
+  @search(@tapping, forgiveness)
 }
 
-fn App.search(edit self) {
-  @matches = Frozen.of(if @query() is some(wanted) { @library.search(wanted) } else { [] })
-  @selected = 0
-  @close()
+fn App.search(edit self, take tapped: Tapping, forgiveness: Forgiveness) {
+  matches: List<Match> = if query_for(tapped, forgiveness) is some(wanted) {
+    @library.search(wanted)
+  } else {
+    []
+  }
+
+  (@tapping, @forgiveness) = (tapped, forgiveness)
+  (@matches, @selected, @places) = (Frozen.of(matches), 0, Frozen.of([]))
 }
 
 // The list has every cue until something has been tapped, and then it has the matches.
@@ -53,8 +81,11 @@ pub fn App.row_count(self) -> Size {
   if @query() is none { @library.cues.size } else { @matches.size }
 }
 
+// Closes any cue that's open, since that's always the selected one.
 pub fn App.select(edit self, row: Size) {
-  if row < @row_count() { @selected = row }
+  if row >= @row_count() { return }
+  @close()
+  @selected = row
 }
 
 // Does nothing if that row has no match.

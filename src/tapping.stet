@@ -81,8 +81,26 @@ pub fn Tapping.tap_count(self) -> Size {
 
 // Returns none until something has been tapped.
 pub fn Tapping.melody(self) -> Melody? {
+  claim if result is some(melody) { @has_melody(melody) } else { @is_blank() }
+
   match @mode {
     :pitches => if @pitches.is_empty() { none } else { :pitches(query.heights(@pitches)) }
     :shape => if @directions.is_empty() { none } else { :shape(@directions) }
+  }
+}
+
+pub spec fn Tapping.is_blank(self) -> Bool {
+  if @mode is :pitches { @pitches.is_empty() } else { @directions.is_empty() }
+}
+
+// The melody is all that's tapped in this mode, with nothing taken out but its key.
+pub spec fn Tapping.has_melody(self, melody: Melody) -> Bool {
+  not @is_blank() and match melody {
+    :pitches(heights) => @mode is :pitches
+      and heights.size == @pitches.size
+      and every at in 0..heights.size {
+        heights[at] == @pitches[at].number() - @pitches[0].number()
+      }
+    :shape(directions) => @mode is :shape and directions == @directions
   }
 }
