@@ -1,4 +1,9 @@
 // The program's state, and what the composer can do to it. It knows nothing about the screen.
+part app_proofs
+
+import ./alignment
+import ./fit
+import ./promises
 import ./library { Library }
 import ./passage { Passage }
 import ./query { Forgiveness, Query }
@@ -24,6 +29,7 @@ pub type App {
   // The list is the ranking of what's tapped now.
   claim if query_for(@tapping, @forgiveness) is some(wanted) {
     @matches.value == search.rank(wanted, @library.lines)
+      and search.has_every_quote(wanted, @library.lines, @matches.value)
   } else {
     @matches.is_empty()
   }
@@ -54,6 +60,15 @@ fn query_for(tapped: Tapping, forgiveness: Forgiveness) -> Query? {
 }
 
 pub fn App.tap(edit self, tap: Tap) {
+  claim if (old @tapping).is_note(tap) { @tapping.is_one_note_on(old @tapping, tap) }
+
+  // One more note never adds a cue. Before the first, they're all listed.
+  claim if (old @tapping).is_note(tap) and not (old @tapping).is_blank() {
+    @lists_only_cues_of(old self)
+  } by {
+    one_more_note_adds_no_cue(old self, self, tap)
+  }
+
   var tapped = @tapping
   tapped.apply(tap)
   @search(tapped, @forgiveness)
@@ -107,5 +122,18 @@ pub fn App.move_place(edit self, steps: Int) {
 pub fn App.close(edit self) { @places = Frozen.of([]) }
 
 pub fn App.passage(self, found: Match) -> Passage {
+  // Whatever is listed or opened is described truly, and has a mark for each of its slips.
+  claim if @matches.has(found) or @places.has(found) {
+    result.is_true_to(@library.cues[found.cue].parts[found.part], @tapping)
+      and alignment.slips_in(result.columns) == found.fit.slips
+  }
+
+  proof if @matches.has(found) or @places.has(found) { a_shown_match_is_heard(self, found) }
   passage.describe(found.fit, @library.cues[found.cue].parts[found.part], @tapping)
+}
+
+pub spec fn App.lists_only_cues_of(self, before: App) -> Bool {
+  every found in @matches.value {
+    any earlier in before.matches.value { earlier.cue == found.cue }
+  }
 }

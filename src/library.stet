@@ -42,7 +42,7 @@ pub fn Library.places(self, wanted: Query, cue: Size) -> List<Match> {
 }
 
 // The two cues are the same, except that each instrument may be in another key.
-spec fn is_same_music(original: Cue, moved: Cue) -> Bool {
+pub spec fn is_same_music(original: Cue, moved: Cue) -> Bool {
   moved.parts.size == original.parts.size
     and every at in 0..moved.parts.size { has_same_intervals(original.parts[at], moved.parts[at]) }
 }

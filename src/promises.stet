@@ -75,11 +75,20 @@ pub proof fn the_list_only_narrows(longer: Query, shorter: Query, cues: [Lines])
     }
   }
 
-  prove every cue in 0..cues.size {
-    every line in cues[cue] {
-      every found: Fit {
-        if fit.is_fit(longer, line, found) { search.is_quoted(shorter, cues[cue]) }
-      }
+  prove every lines in cues {
+    if search.is_quoted(longer, lines) { search.is_quoted(shorter, lines) }
+  } by {
+    quoted_without_its_last_tap(longer, shorter, lines)
+  }
+}
+
+pub proof fn quoted_without_its_last_tap(longer: Query, shorter: Query, lines: Lines) {
+  require has_one_more_tap(longer, shorter), search.is_quoted(longer, lines)
+  claim search.is_quoted(shorter, lines)
+
+  prove every line in lines {
+    every found: Fit {
+      if fit.is_fit(longer, line, found) { search.is_quoted(shorter, lines) }
     }
   } by {
     fits_without_its_last_tap(longer, shorter, line, found)

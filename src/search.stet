@@ -34,6 +34,14 @@ pub spec fn is_quoted(query: Query, lines: Lines) -> Bool {
   }
 }
 
+pub spec fn has_every_quote(query: Query, cues: [Lines], matches: [Match]) -> Bool {
+  every cue in 0..cues.size {
+    if is_quoted(query, cues[cue]) {
+      any found in matches { found.cue == cue }
+    }
+  }
+}
+
 // Returns the best match in each cue that has one, with the fewest slips first. Cues with as many
 // slips stay in the library's order.
 pub fn rank(query: Query, cues: [Lines]) -> List<Match> {
@@ -46,11 +54,7 @@ pub fn rank(query: Query, cues: [Lines]) -> List<Match> {
       and is_unbeaten(query, cues[found.cue], found)
   }
 
-  claim every cue in 0..cues.size {
-    if is_quoted(query, cues[cue]) {
-      any found in result { found.cue == cue }
-    }
-  }
+  claim has_every_quote(query, cues, result)
 
   var matches = List<Match>()
   for cue, lines in cues {

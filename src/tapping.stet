@@ -26,6 +26,8 @@ pub type Tapping {
 pub fn Tapping.new() -> Tapping { Tapping {} }
 
 pub fn Tapping.apply(edit self, tap: Tap) {
+  claim if (old self).is_note(tap) { @is_one_note_on(old self, tap) }
+
   match tap {
     :letter(letter) => {
       @pitches.push(@pitches.last()?.nearest(letter) else Pitch { letter, octave: 4 })
@@ -102,5 +104,20 @@ pub spec fn Tapping.has_melody(self, melody: Melody) -> Bool {
         heights[at] == @pitches[at].number() - @pitches[0].number()
       }
     :shape(directions) => @mode is :shape and directions == @directions
+  }
+}
+
+// This tap adds a note to the melody that's being searched for.
+pub spec fn Tapping.is_note(self, tap: Tap) -> Bool {
+  if @mode is :pitches { tap is :letter(_) } else { tap is :direction(_) }
+}
+
+// The melody is that of `before`, followed by the note that was tapped.
+pub spec fn Tapping.is_one_note_on(self, before: Tapping, tap: Tap) -> Bool {
+  @mode == before.mode and match @mode {
+    :pitches => @pitches.last() is some(last)
+      and tap == :letter(last.letter)
+      and @pitches == before.pitches + [last]
+    :shape => tap is :direction(last) and @directions == before.directions + [last]
   }
 }

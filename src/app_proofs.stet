@@ -1,0 +1,61 @@
+// Carries what's proved of a search over to what the composer has tapped and is shown.
+part of app
+
+// The two have the same melody and the same cues, each of them in any key.
+pub proof fn keys_never_change_the_list(original: App, moved: App, semitones: Int) {
+  require moved.forgiveness == original.forgiveness, moved.tapping.mode == original.tapping.mode
+  require match moved.tapping.mode {
+    :pitches => query.is_transposed(original.tapping.pitches, moved.tapping.pitches, semitones)
+    :shape => moved.tapping.directions == original.tapping.directions
+  }
+
+  require moved.library.cues.size == original.library.cues.size
+  require every at, music in moved.library.cues {
+    library.is_same_music(original.library.cues[at], music)
+  }
+
+  claim moved.matches.value == original.matches.value
+
+  prove moved.library.lines == original.library.lines
+  prove moved.query() == original.query()
+}
+
+proof fn one_more_note_adds_no_cue(before: App, after: App, tap: Tap) {
+  require after.library.lines == before.library.lines, after.forgiveness == before.forgiveness
+  require not before.tapping.is_blank(), after.tapping.is_one_note_on(before.tapping, tap)
+  claim after.lists_only_cues_of(before)
+
+  if before.query() is some(shorter) and after.query() is some(longer) {
+    prove promises.has_one_more_tap(longer, shorter)
+    prove every found in after.matches.value {
+      search.is_quoted(shorter, before.library.lines[found.cue])
+    } by {
+      promises.quoted_without_its_last_tap(longer, shorter, before.library.lines[found.cue])
+    }
+  }
+}
+
+proof fn a_shown_match_is_heard(state: App, found: Match) {
+  require state.matches.has(found) or state.places.has(found)
+  claim passage.is_heard_in(
+    found.fit,
+    state.library.cues[found.cue].parts[found.part],
+    state.tapping,
+  )
+
+  if state.query() is some(wanted) {
+    line = state.library.lines[found.cue][found.part]
+    prove fit.is_fit(wanted, line, found.fit)
+    prove library.is_line_of(state.library.cues[found.cue].parts[found.part], line)
+    alignment.every_fit_is_in_order(wanted, line, found.fit)
+    if wanted.melody is :pitches(tapped) {
+      anchors = found.fit.anchors
+      prove every at in 0..anchors.size {
+        line[anchors[at].note] - tapped[anchors[at].tap]
+          == line[anchors[0].note] - tapped[anchors[0].tap]
+      } by {
+        promises.a_fit_has_one_key(wanted, line, found.fit, at)
+      }
+    }
+  }
+}
