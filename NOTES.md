@@ -27,6 +27,8 @@
   wrong or missing tap, it's measured from the cue's note just before.
 - A cue's passages are shown with the fewest slips first. One that shares a note with a passage
   that comes before it in that order isn't shown.
+- A row that's too narrow for all of its marks cuts its longest stretches of `●` short with `…`. If
+  that isn't enough, it shows just the slips.
 - The list names a change of key without its whole octaves, and an opened match has them.
 - Switching to ups and downs starts from the shape of the pitches, unless some have been tapped
   already. Each mode keeps its melody, and Esc clears both.

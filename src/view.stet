@@ -154,7 +154,9 @@ fn match_cell(state: App, found: Match, field: Field) {
   match field {
     :cue => ui.label(state.library.cues[found.cue].title, style: Style { bold: is_exact })
     :fit => ui.label(if is_exact { "exact" } else { found.fit.slips.with_noun("slip", "slips") })
-    :notes => ui.styled_text(marks.strip(place.columns), wraps: false)
+    :notes => ui.with_size(height: :fixed(1), (room, _) => {
+      ui.styled_text(marks.strip(place.columns, room), wraps: false)
+    })
     :instrument => ui.label(place.instrument)
     :bar => ui.label("{place.first_bar}", align: :right)
     :key => ui.label(place.key.short_text())

@@ -20,15 +20,19 @@ fn new_app() -> App {
   App.new(library, [])
 }
 
-fn frame_after(keys: Str, size: (Int, Int) = (80, 24)) -> tui.Frame {
-  var state = new_app(), session = ui.Session.new(size)
+fn frame_after(keys: Str, size: (Int, Int) = (80, 24), take state: App = new_app()) -> tui.Frame {
+  var session = ui.Session.new(size)
   session.send_keys(keys)
   session.render((edit provider) => with ui.View = edit provider { show(edit state) })
 }
 
 // Returns the text on the screen after these keys are typed, with each run of spaces as one.
-fn screen_after(keys: Str, size: (Int, Int) = (80, 24)) -> Text {
-  frame_after(keys, size).text().lines().map(line => line.words().list().join(" ")).join("\n")
+fn screen_after(keys: Str, size: (Int, Int) = (80, 24), take state: App = new_app()) -> Text {
+  frame_after(keys, size, state)
+    .text()
+    .lines()
+    .map(line => line.words().list().join(" "))
+    .join("\n")
 }
 
 test "letters are notes, and other keys change the last one" {
@@ -61,6 +65,31 @@ test "a row has the match's marks, instrument, bar and key" {
     │ Vow exact ●●●●●●●●●● Horn 17 down a 5th │
     │ Ambush 3 slips ●●●×●?●●+●● Oboe 2 down a tone │
     """)
+}
+
+// Each of these keys taps a note, and `long_tune` has the same notes.
+const long_keys = "cdefgagfedcegbagecdfacbgfdefgedcdfegfabc"
+
+const long_tune = "C4 D4 E4 F4 G4 A4 G4 F4 E4 D4 C4 E4 G4 B4 A4 G4 E4 C4 D4 F4 "
+  + "A4 C5 B4 G4 F4 D4 E4 F4 G4 E4 D4 C4 D4 F4 E4 G4 F4 A4 B4 C5"
+
+// Its one cue is `long_tune`, with other notes at these positions.
+fn app_with_wrong_notes(positions: [Int]) -> App {
+  var notes = long_tune.words().list()
+  for at in positions { notes[at] = "F#5" }
+  App.new(helpers.library_of(["title: Saga\nHarp: {notes.join(" ")}"]), [])
+}
+
+test "a row that's too narrow for every mark leaves out notes that fit, and not the slip" {
+  expect screen_after(long_keys[..19], state: app_with_wrong_notes([16]))
+    .contains("│ Saga 1 slip ●●●●●●●●●●●…×●● Harp 1 same key │")
+}
+
+test "a row shows four slips that are far apart, on a screen of any usual width" {
+  frame = frame_after("{right}{long_keys}", (each(50, 61, 80, 132, 200), 12), app_with_wrong_notes([
+    3, 14, 27, 39,
+  ]))
+  expect ui.highlighted_text(frame).count("×") == 4
 }
 
 test "a new note selects the best match again" {
