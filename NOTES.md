@@ -29,6 +29,8 @@
   that comes before it in that order isn't shown.
 - A row that's too narrow for all of its marks cuts its longest stretches of `●` short with `…`. If
   that isn't enough, it shows just the slips.
+- A match that's wider than the screen opens scrolled toward its last slip, but never past its first.
+  The marks of any slips that are out of view are beside "◀ 4 more" or "4 more ▶".
 - The list names a change of key without its whole octaves, and an opened match has them.
 - Switching to ups and downs starts from the shape of the pitches, unless some have been tapped
   already. Each mode keeps its melody, and Esc clears both.

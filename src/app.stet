@@ -23,8 +23,9 @@ pub type App {
   // The passages of the opened cue, and which of them is shown. It's empty if no cue is open.
   pub readonly places: Frozen<List<Match>> = Frozen.of([]),
   pub readonly place: Size = 0,
-  // How many of the opened match's notes have been scrolled off to the left.
-  pub scroll: Size = 0,
+  // How many of the opened match's notes have been scrolled off to the left. It's none until
+  // the composer scrolls.
+  pub scroll: Size? = none,
 }
   // The list is the ranking of what's tapped now.
   claim if query_for(@tapping, @forgiveness) is some(wanted) {
@@ -108,7 +109,7 @@ pub fn App.open(edit self, row: Size) {
   wanted = @query() else return
   found = @matches.get(row) else return
   @places = Frozen.of(@library.places(wanted, found.cue))
-  (@selected, @place, @scroll) = (row, 0, 0)
+  (@selected, @place, @scroll) = (row, 0, none)
 }
 
 pub fn App.opened(self) -> Match? { @places.get(@place) }
@@ -116,7 +117,7 @@ pub fn App.opened(self) -> Match? { @places.get(@place) }
 // Goes so many passages on in the opened cue, and round to the first after the last.
 pub fn App.move_place(edit self, steps: Int) {
   if @places.is_empty() { return }
-  (@place, @scroll) = ((@place + steps).floor_mod(@places.size), 0)
+  (@place, @scroll) = ((@place + steps).floor_mod(@places.size), none)
 }
 
 pub fn App.close(edit self) { @places = Frozen.of([]) }

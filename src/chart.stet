@@ -18,10 +18,14 @@ pub fn level_of(note: Note) -> Level { 2 * Int(note.pitch.number()) }
 
 // The taps are moved to the passage's key. There are up to `context` more notes at each end.
 pub fn slots(place: Passage, notes: [Note], tapped: Tapping, context: Size) -> List<Slot> {
+  claim result.filter_map(slot => slot.mark) == place.columns.map(column => column.mark)
+
   labels = tapped.labels()
   var end = place.columns[0].note, level = 0
   var laid = notes[..end].last_items(context).map(note => Slot { note })
-  for column in place.columns {
+  for at, column in place.columns {
+    invariant laid.filter_map(slot => slot.mark) == place.columns[..at].map(each => each.mark)
+
     var slot = Slot { mark: column.mark }
     if column.mark.notes > 0 { slot.note = notes[column.note] }
     if column.mark.taps > 0 {
@@ -45,6 +49,44 @@ table nudge(direction: Direction) -> Int {
   :up   => 1
   :down => -1
   :same => 0
+}
+
+fn Slot.slip(self) -> Mark? {
+  claim if @mark is some(:wrong | :missing | :ornament) { result == @mark } else { result is none }
+
+  if @mark == :fits { none } else { @mark }
+}
+
+// The slots from `first` up to `end` are in view, and the lists have the slips on either side.
+pub data Window { first: Size, end: Size, slips_before: List<Mark>, slips_after: List<Mark> }
+
+// Chooses `room` slots to show. `scroll` is none until the composer has scrolled.
+pub fn window(laid: [Slot], room: Size, scroll: Size?) -> Window {
+  require room > 0
+  claim result.end <= laid.size and result.end - result.first == min(room, laid.size)
+
+  // Each slip is either in view or listed on its side.
+  claim slips(laid)
+    == result.slips_before + slips(laid[result.first..result.end]) + result.slips_after
+
+  // A match opens with its first slip in view.
+  claim if scroll is none and laid.find_where(slot => slot.slip() is not none) is some(at) {
+    result.first <= at < result.end
+  }
+
+  first = min(scroll else opening_scroll(laid, room), max(laid.size - room, 0))
+  end = min(first + room, laid.size)
+  prove laid == laid[..first] + laid[first..end] + laid[end..]
+  Window { first, end, slips_before: slips(laid[..first]), slips_after: slips(laid[end..]) }
+}
+
+fn slips(laid: [Slot]) -> List<Mark> { laid.filter_map(slot => slot.slip()) }
+
+// Scrolls just far enough to show the last slip, but never past the first.
+fn opening_scroll(laid: [Slot], room: Size) -> Size {
+  first = laid.find_where(slot => slot.slip() is not none) else return 0
+  last = laid.find_last_where(slot => slot.slip() is not none) else first
+  (last + 1 - room).clamp(0, first)
 }
 
 // Returns a row below `height` for each level in use, with the highest in row 0. There's a row for

@@ -1,8 +1,8 @@
 // The screen of an opened match, which draws both melodies together.
 import extra/term_ui as ui
-import extra/tui { Frame, Style }
+import extra/tui { Frame, Run, Style }
 import ./app { App }
-import ./chart { Slot }
+import ./chart { Slot, Window }
 import ./marks
 import ./search { Match }
 
@@ -54,24 +54,24 @@ fn scrolling_chart(edit state: App, found: Match, width: Size) {
   notes = state.library.cues[found.cue].parts[found.part].notes
   slots = chart.slots(place, notes, state.tapping, context)
 
-  last_scroll = max(slots.size - room, 0)
-  first = min(state.scroll, last_scroll)
-  if ui.is_pressed(:left) { state.scroll = max(first - 1, 0) }
-  if ui.is_pressed(:right) { state.scroll = min(first + 1, last_scroll) }
-  ui.canvas((edit frame) => draw_chart(edit frame, slots, first, min(first + room, slots.size)))
+  window = chart.window(slots, room, state.scroll)
+  if window.first > 0 and ui.is_pressed(:left) { state.scroll = window.first - 1 }
+  if window.end < slots.size and ui.is_pressed(:right) { state.scroll = window.first + 1 }
+  ui.canvas((edit frame) => draw_chart(edit frame, slots, window))
 }
 
-// Draws the slots from `first` up to `end`. All of them decide the rows, so scrolling moves none.
-fn draw_chart(edit frame: Frame, slots: [Slot], first: Size, end: Size) {
+// Draws the slots that are in the window. All of them decide the rows, so scrolling moves none.
+fn draw_chart(edit frame: Frame, slots: [Slot], window: Window) {
+  shown = slots[window.first..window.end]
   rows = chart.rows(slots, max(frame.rows - rows_above - rows_below, 1))
   height = (rows.values().max() else panic("a passage has a note")) + 1
-  width = ((frame.columns - margin) / (end - first)).clamp(narrowest_slot, widest_slot)
+  width = ((frame.columns - margin) / shown.size).clamp(narrowest_slot, widest_slot)
   top = max((frame.rows - rows_above - height - rows_below) / 2, 0)
   grid = Grid { rows, top, names_row: top + rows_above + height + 1, width }
 
-  grid.draw_guides(edit frame, slots, width * (end - first))
+  grid.draw_guides(edit frame, slots, width * shown.size)
   var bar: Int? = none
-  for at, slot in slots[first..end] {
+  for at, slot in shown {
     column = margin + at * width
     if slot.note is some(note) and bar != note.bar {
       grid.draw_bar(edit frame, column, note.bar, has_line: bar is not none)
@@ -81,10 +81,20 @@ fn draw_chart(edit frame: Frame, slots: [Slot], first: Size, end: Size) {
     grid.draw_slot(edit frame, column + 1, slot)
   }
 
-  if first > 0 { frame.put(0, grid.names_row - 1, "◀ {first} more", bold) }
-  if end < slots.size {
-    more = "{slots.size - end} more ▶"
-    frame.put(frame.columns - more.char_count(), grid.names_row - 1, more, bold)
+  draw_more(edit frame, grid.names_row - 1, window, slots.size)
+}
+
+// Says how many slots are out of view on each side, with the marks of any slips among them.
+fn draw_more(edit frame: Frame, row: Int, window: Window, slot_count: Size) {
+  if window.first > 0 {
+    more = Run { text: "◀ {window.first} more ", style: bold }
+    frame.put_row(0, row, [more] + window.slips_before.map(marks.run_of))
+  }
+
+  if window.end < slot_count {
+    more = Run { text: " {slot_count - window.end} more ▶", style: bold }
+    runs = window.slips_after.map(marks.run_of) + [more]
+    frame.put_row(frame.columns - tui.row_width(runs), row, runs)
   }
 }
 
