@@ -1,4 +1,5 @@
-import ./helpers { Case, by_pitch, by_shape, line_of }
+import random
+import ./helpers { Case, Low, by_pitch, by_shape, line_of }
 import ./query { Query }
 
 // Returns the first letter of each mark, or a dot for a note that fits.
@@ -34,15 +35,51 @@ test "the marks cover every tap and a run of notes, and there's one for each sli
   expect laid.count(column => column.mark is not :fits) == found.slips
 }
 
-test "a pitch is marked wrong only if it is" (case: Case) {
-  if case.is_shape { return }
+// Listens to every passage note by note, by the rules in NOTES.md.
+fn expect_true_marks(case: Case) {
   for found in fit.all(case.query(), case.line()) {
     shift = case.notes[found.anchors[0].note] - case.taps[found.anchors[0].tap]
+    var last_fit: Int? = none
     for column in columns(found, case.taps.size, case.notes.size) {
       if column.mark is :fits | :wrong {
-        expect (case.notes[column.note] == case.taps[column.tap] + shift) == (column.mark is :fits)
+        expect case.is_right(column.tap, column.note, shift, last_fit) == (column.mark is :fits)
       }
+
+      if column.mark is :fits { last_fit = column.note }
+      if column.mark is :wrong | :missing { last_fit = none }
     }
+  }
+}
+
+test "a note is marked wrong only if it is" (case: Case) { expect_true_marks(case) }
+
+test "a right note near the end of a later passage isn't marked wrong" {
+  expect_true_marks(Case {
+    is_shape: false,
+    taps: [0, 1, 1, 1, 0, 0, 1],
+    notes: [0, 1, 0, 0, 1, 1, 0, 0, 1, 0, 1, 1, 0, 0, 1, 1],
+    forgiveness: :plenty,
+  })
+
+  expect_true_marks(Case {
+    is_shape: true,
+    taps: [1, 0, 1],
+    notes: [1, 0, 2, 2, 0],
+    forgiveness: :plenty,
+  })
+}
+
+// With so few heights, passages crowd each other far more often than in generated cases.
+test "the marks are true where many passages compete for the same notes" {
+  var rng = random.new(1)
+  for _ in 0..10_000 {
+    heights = 2 + rng.below(2)
+    expect_true_marks(Case {
+      is_shape: rng.below(2) == 0,
+      taps: List.filled_by(2 + rng.below(12), _ => Low(rng.below(heights))),
+      notes: List.filled_by(16, _ => Low(rng.below(heights))),
+      forgiveness: if rng.below(2) == 0 { :a_few } else { :plenty },
+    })
   }
 }
 

@@ -65,10 +65,33 @@ pub fn all(query: Query, line: [Height]) -> List<Fit> {
     end = min(ending.note + rows.size - ending.tap, line.size)
     if is_taken[start..end].has(true) { continue }
     is_taken[start..end].fill(true)
-    fits.push(found)
+    fits.push(with_last_taps(query, line, found))
   }
 
   fits
+}
+
+// Anchors each tap after the last anchor that does land on its note, so that it isn't marked wrong.
+// There can be one if the table's own way to that cell overlapped another passage.
+fn with_last_taps(query: Query, line: [Height], found: Fit) -> Fit {
+  proved require is_fit(query, line, found)
+  claim is_fit(query, line, result) and result.slips <= found.slips
+
+  var anchors = found.anchors, slips = found.slips, last = anchors[anchors.size - 1]
+  for tap in last.tap + 1..query.tap_count() {
+    invariant is_fit(query, line, Fit { anchors, slips }) and slips <= found.slips
+    invariant anchors.last() == last and last.tap < tap
+
+    stride = tap - last.tap
+    note = last.note + stride
+    if note < line.size and link_to(query, tap, stride, stride).has_rise(line, note) {
+      last = Anchor { tap, note, slips: last.slips + stride - 1 }
+      anchors.push(last)
+      slips -= 1
+    }
+  }
+
+  Fit { anchors, slips }
 }
 
 // The cell of a fit's last anchor, and the slips of the whole fit.
@@ -155,8 +178,14 @@ fn link_to(query: Query, tap: Size, taps: Stride, notes: Stride) -> Link {
 inline fn Link.reaches(self, source: [Cell], line: [Height], note: Size) -> Bool {
   require @notes <= note < line.size, source.size == line.size
 
+  @has_rise(line, note) & (i8(source[note - @notes]) <= @budget)
+}
+
+inline fn Link.has_rise(self, line: [Height], note: Size) -> Bool {
+  require @notes <= note < line.size
+
   rise = line[note] - line[note - @back]
-  (@low <= rise) & (rise <= @high) & (i8(source[note - @notes]) <= @budget)
+  (@low <= rise) & (rise <= @high)
 }
 
 fn fill_table(query: Query, line: [Height]) -> List<List<Cell>> {

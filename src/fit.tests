@@ -56,20 +56,12 @@ fn model_allowance(case: Case, taps_heard: Int) -> Int {
   }
 }
 
-fn model_fits(case: Case, walk: Walk) -> Bool {
-  here = case.notes[walk.note]
-  if not case.is_shape { return here == case.taps[walk.tap] + walk.shift }
-  if walk.tap == 0 { return true }
-  before = case.notes[walk.last_fit else walk.note - 1]
-  [here > before, here < before, here == before][case.taps[walk.tap] % 3]
-}
-
 fn model_finishes(case: Case, walk: Walk, limit: Int) -> Bool {
   if walk.tap == case.taps.size { return true }
   has_note = walk.note < case.notes.size
   next = Walk { ..walk, tap: walk.tap + 1, note: walk.note + 1 }
   if has_note
-      and model_fits(case, walk)
+      and case.is_right(walk.tap, walk.note, walk.shift, walk.last_fit)
       and model_finishes(case, Walk { ..next, last_fit: walk.note }, limit) {
     return true
   }

@@ -42,6 +42,16 @@ pub fn Case.query(self) -> Query {
 
 pub fn Case.line(self) -> List<Height> { @notes.map(note => Height(note)) }
 
+// Says whether a tap is right for a note, if pitches are moved by `shift`. A direction is measured
+// from `last_fit`, which is the note of the tap before if that one fitted.
+pub fn Case.is_right(self, tap: Int, note: Int, shift: Int, last_fit: Int?) -> Bool {
+  here = @notes[note]
+  if not @is_shape { return here == @taps[tap] + shift }
+  if tap == 0 { return true }
+  before = @notes[last_fit else note - 1]
+  [here > before, here < before, here == before][@taps[tap] % 3]
+}
+
 pub fn library_of(texts: [Str]) -> Library {
   Library.new(texts.map(text => cue.parse(text, "") catch _ { panic("can't read {text}") }))
 }
