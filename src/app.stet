@@ -106,6 +106,11 @@ pub fn App.select(edit self, row: Size) {
 
 // Does nothing if that row has no match.
 pub fn App.open(edit self, row: Size) {
+  // Every row opens, at a passage of its cue that fits as well as the row says.
+  claim if (old @matches).get(row) is some(listed) {
+    @opened() is some(shown) and shown.cue == listed.cue and shown.fit.slips == listed.fit.slips
+  }
+
   wanted = @query() else return
   found = @matches.get(row) else return
   @places = Frozen.of(@library.places(wanted, found.cue))

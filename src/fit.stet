@@ -53,10 +53,28 @@ pub fn best(query: Query, line: [Height]) -> Fit? {
 // Returns the fits that don't overlap a better one, beginning with the one that `best` finds.
 pub fn all(query: Query, line: [Height]) -> List<Fit> {
   claim every found in result { is_fit(query, line, found) }
+  claim every other: Fit {
+    if is_fit(query, line, other) { result.first() is some(found) and found.slips <= other.slips }
+  }
 
   rows = fill_table(query, line)
+  endings = all_endings(query, rows)
+  prove every other: Fit {
+    if is_fit(query, line, other) {
+      endings.first() is some(found) and found.slips <= other.slips
+    }
+  } by {
+    admits_chain(query, line, rows, other.anchors, other.anchors.size - 1)
+  }
+
   var fits = List<Fit>(), is_taken = List.filled(line.size, false)
-  for ending in all_endings(query, rows) {
+  for at, ending in endings {
+    invariant if at == 0 {
+      fits.is_empty() and every taken in is_taken { not taken }
+    } else {
+      fits.size > 0 and fits[0].slips <= endings[0].slips
+    }
+
     if is_taken[ending.note] { continue }
     found = trace_back(query, line, rows, ending)
 
@@ -127,10 +145,26 @@ fn best_ending(query: Query, rows: [List<Cell>]) -> Ending? {
 // Those with the fewest slips come first, and ties are in the order that `best_ending` prefers.
 fn all_endings(query: Query, rows: [List<Cell>]) -> List<Ending> {
   claim every ending in result { is_ending(query, rows, ending) }
+  claim every tap in 0..rows.size {
+    every cell in rows[tap] {
+      slips = cell + (rows.size - 1 - tap)
+      if slips <= query.allowance(rows.size - 1) { result.size > 0 and result[0].slips <= slips }
+    }
+  }
 
   var endings = List<Ending>()
   for tap in reverse max(rows.size - 1 - most_slips, 0)..rows.size {
+    invariant every later in tap..rows.size {
+      every note in 0..rows[later].size { has_ending_for(query, rows, later, note, endings) }
+    }
+
     for note in 0..rows[tap].size {
+      invariant every later in tap + 1..rows.size {
+        every each in 0..rows[later].size { has_ending_for(query, rows, later, each, endings) }
+      }
+
+      invariant every earlier in 0..note { has_ending_for(query, rows, tap, earlier, endings) }
+
       if ending_at(query, rows, tap, note) is some(ending) { endings.push(ending) }
     }
   }

@@ -98,3 +98,16 @@ spec fn Link.leads_to(self, source: [Cell], line: [Height], note: Int, slips: In
     and source[note - @notes] <= @budget
     and slips == source[note - @notes] + @slips
 }
+
+// If a fit can end at this cell, one of `endings` has as many slips.
+spec fn has_ending_for(
+  query: Query,
+  rows: [List<Cell>],
+  tap: Int,
+  note: Int,
+  endings: [Ending],
+) -> Bool {
+  if not (0 <= tap < rows.size and 0 <= note < rows[tap].size) { return false }
+  slips = rows[tap][note] + (rows.size - 1 - tap)
+  slips > query.allowance(rows.size - 1) or any ending in endings { ending.slips == slips }
+}

@@ -94,10 +94,27 @@ pub fn places(query: Query, cue: Size, lines: Lines) -> List<Match> {
   claim terminates
   claim is_best_first(result)
   claim every found in result { found.cue == cue and is_match(query, lines, found) }
+  claim if is_quoted(query, lines) {
+    result.first() is some(found) and is_unbeaten(query, lines, found)
+  }
 
   var matches = List<Match>()
   for part, line in lines {
+    invariant every earlier in 0..part {
+      every other: Fit {
+        if fit.is_fit(query, lines[earlier], other) {
+          any found in matches { found.fit.slips <= other.slips }
+        }
+      }
+    }
+
+    spec count = matches.size
     matches.extend(fit.all(query, line).map(found => Match { cue, part, fit: found }))
+    prove every other: Fit {
+      if fit.is_fit(query, line, other) {
+        count < matches.size and matches[count].fit.slips <= other.slips
+      }
+    }
   }
 
   matches.sort_by(each => each.fit.slips)
