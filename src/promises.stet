@@ -44,6 +44,15 @@ pub proof fn only_an_exact_quote_is_called_exact(wanted: Query, line: [Height], 
   }
 }
 
+pub proof fn no_more_is_forgiven_than_was_asked(wanted: Query, line: [Height], found: Fit) {
+  require fit.is_fit(wanted, line, found)
+  claim found.slips <= match wanted.forgiveness {
+    :nothing => 0
+    :a_few => 3
+    :plenty => 4
+  }
+}
+
 // The notes that aren't forgiven are all in one key.
 pub proof fn a_fit_has_one_key(wanted: Query, line: [Height], found: Fit, at: Size) {
   require fit.is_fit(wanted, line, found), at < found.anchors.size

@@ -56,12 +56,27 @@ pub fn rank(query: Query, cues: [Lines]) -> List<Match> {
 
   claim has_every_quote(query, cues, result)
 
+  // No cue is listed twice, and cues with as many slips keep their order.
+  claim every later in 0..result.size {
+    every earlier in 0..later {
+      if result[earlier].fit.slips == result[later].fit.slips {
+        result[earlier].cue < result[later].cue
+      } else {
+        result[earlier].cue != result[later].cue
+      }
+    }
+  }
+
   var matches = List<Match>()
   for cue, lines in cues {
     invariant every found in matches {
       found.cue < cue
         and is_match(query, cues[found.cue], found)
         and is_unbeaten(query, cues[found.cue], found)
+    }
+
+    invariant every later in 0..matches.size {
+      every earlier in 0..later { matches[earlier].cue < matches[later].cue }
     }
 
     if best_in_cue(query, cue, lines) is some(found) { matches.push(found) }

@@ -51,10 +51,27 @@ fn Tapping.change_last(edit self, change: fn(Pitch) -> Pitch?) {
 
 // If no ups and downs have been tapped, they start as those of the pitches.
 fn Tapping.switch_mode(edit self) {
+  claim @mode != old @mode and @pitches == old @pitches
+  claim if @mode is :shape and (old @directions).is_empty() {
+    is_shape_of(@pitches, @directions)
+  } else {
+    @directions == old @directions
+  }
+
   @mode = if @mode is :pitches { :shape } else { :pitches }
   if @mode is :shape and @directions.is_empty() {
     for at in 1..@pitches.size {
       @directions.push(direction_of(@pitches[at - 1].interval_to(@pitches[at])))
+    }
+  }
+}
+
+spec fn is_shape_of(pitches: [Pitch], directions: [Direction]) -> Bool {
+  directions.size == max(pitches.size - 1, 0) and every at, direction in directions {
+    match direction {
+      :up => pitches[at + 1].number() > pitches[at].number()
+      :down => pitches[at + 1].number() < pitches[at].number()
+      :same => pitches[at + 1].number() == pitches[at].number()
     }
   }
 }
