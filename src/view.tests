@@ -48,6 +48,10 @@ test "keys that change the last note do nothing before the first" {
   expect screen_after("#-',{backspace}") == screen_after("")
 }
 
+test "a note goes no further than a double sharp, or the highest octave" {
+  expect screen_after("c###{"'".repeat(7)}").contains("C##9 _")
+}
+
 test "the newest note of a long melody is in view" {
   expect screen_after("c".repeat(40) + "e").contains("C4 E4 _")
 }
@@ -65,6 +69,12 @@ test "a row has the match's marks, instrument, bar and key" {
     │ Vow exact ●●●●●●●●●● Horn 17 down a 5th │
     │ Ambush 3 slips ●●●×●?●●+●● Oboe 2 down a tone │
     """)
+}
+
+test "both screens have the bars and the key of a match that begins and ends with a wrong note" {
+  keys = "egab-afgdce"
+  expect screen_after(keys).contains("│ Vow 2 slips ×●●●●●●●●× Horn 17 down a 5th │")
+  expect screen_after("{keys}\r").contains("Horn, bars 17-21: down a 5th (7 semitones)")
 }
 
 // Each of these keys taps a note, and `long_tune` has the same notes.
@@ -150,6 +160,14 @@ test "ups and downs are drawn against the cue's pitches" {
     """)
 }
 
+test "a forgiven up, down or same is drawn above, below or level with the tap before it" {
+  (key, last_note, rows_down) = each(("u", "C4", -1), ("d", "G4", 1), ("s", "G4", 0))
+  state = App.new(helpers.library_of(["Harp: E4 E4 G4 C4 E4 E4 {last_note}"]), [])
+  lines = screen_after("\tsudus{key}\r", state: state).lines()
+  before = lines.find_where(line => line.starts_with("│ E4")) else panic("E4 has no row")
+  expect lines.find_where(line => line.contains("×") or line.contains("?")) == before + rows_down
+}
+
 test "the notes around a passage are drawn if there's room" {
   expect screen_after("{theme}{down}\r", (100, 30))
     .contains("Cue F5 E5 C4 F4 G4 A4 G4 F4 C4 Db4 Bb3 C4 G4 A4 │")
@@ -189,6 +207,7 @@ test "every slip is marked below the chart, however far it's scrolled" {
 
 test "Up and Down open the other matches, and Escape goes back with the melody kept" {
   expect screen_after("{theme}\r{up}").contains("Vow (match 1 of 2)")
+  expect screen_after("{theme}\r{down}{up}") == screen_after("{theme}\r")
   expect screen_after("{theme}\r{down}{down}").contains("Ambush (match 2 of 2)")
   expect screen_after("{theme}\rcc{escape}") == screen_after(theme)
   expect ui.highlighted_text(frame_after("{theme}\r{down}{escape}")).contains("Ambush")
