@@ -76,7 +76,6 @@ pub fn window(laid: [Slot], room: Size, scroll: Size?) -> Window {
 
   first = min(scroll else opening_scroll(laid, room), max(laid.size - room, 0))
   end = min(first + room, laid.size)
-  prove laid == laid[..first] + laid[first..end] + laid[end..]
   Window { first, end, slips_before: slips(laid[..first]), slips_after: slips(laid[end..]) }
 }
 

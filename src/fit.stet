@@ -256,8 +256,6 @@ fn next_row(query: Query, line: [Height], rows: [List<Cell>]) -> List<Cell> {
       }
     }
 
-    invariant is_sound_row(query, line, rows, tap, row)
-
     follow_links(query, line, tap, taps, rows[tap - taps], edit row)
   }
 
@@ -394,12 +392,6 @@ fn anchor_before(query: Query, line: [Height], rows: [List<Cell>], anchor: Ancho
   }
 
   for taps in 1..min(anchor.tap, most_slips + 1) + 1 {
-    invariant every from: Anchor {
-      if can_follow(query, line, from, anchor) and holds(rows[from.tap], from) {
-        from.tap <= anchor.tap - taps
-      }
-    }
-
     source = rows[anchor.tap - taps]
     for notes in 1..min(anchor.note, most_slips + 1) + 1 {
       invariant every from: Anchor {

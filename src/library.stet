@@ -17,7 +17,7 @@ spec fn are_lines_of(music: Cue, lines: Lines) -> Bool {
     and every at in 0..lines.size { is_line_of(music.parts[at], lines[at]) }
 }
 
-pub spec fn is_line_of(played: Part, line: [Height]) -> Bool {
+spec fn is_line_of(played: Part, line: [Height]) -> Bool {
   line.size == played.notes.size and every at in 0..line.size {
     line[at] == played.notes[at].pitch.number() - played.notes[0].pitch.number()
   }

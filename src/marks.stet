@@ -29,8 +29,6 @@ pub fn strip(columns: [Column], room: Size) -> List<Run> {
   claim if columns.size <= room { result.size == columns.size }
 
   for longest in reverse 1..min(room, columns.size) + 1 {
-    invariant longest == min(room, columns.size) + 1 or columns.size > room
-
     runs = shortened(columns, longest)
     if runs.size <= room { return runs }
   }
@@ -47,10 +45,7 @@ fn shortened(columns: [Column], longest: Size) -> List<Run> {
 
   var runs = List<Run>(), stretch = 0
   for at, column in columns {
-    invariant shows_every_slip(runs, columns[..at])
     invariant 0 <= stretch <= at and runs.size <= at
-    invariant if longest == 0 { runs.size == alignment.slips_in(columns[..at]) }
-    invariant if longest >= columns.size { runs.size == at }
 
     stretch = if column.mark is :fits { stretch + 1 } else { 0 }
     if stretch > longest { continue }

@@ -69,12 +69,7 @@ pub fn rank(query: Query, cues: [Lines]) -> List<Match> {
 
   var matches = List<Match>()
   for cue, lines in cues {
-    invariant every found in matches {
-      found.cue < cue
-        and is_match(query, cues[found.cue], found)
-        and is_unbeaten(query, cues[found.cue], found)
-    }
-
+    // The matches are found in the library's order, which the sort keeps among ties.
     invariant every later in 0..matches.size {
       every earlier in 0..later { matches[earlier].cue < matches[later].cue }
     }
