@@ -131,7 +131,7 @@ pub fn App.passage(self, found: Match) -> Passage {
   // Whatever is listed or opened is described truly, and has a mark for each of its slips.
   claim if @matches.has(found) or @places.has(found) {
     result.is_true_to(@library.cues[found.cue].parts[found.part], @tapping)
-      and alignment.slips_in(result.columns) == found.fit.slips
+      and result.marks_every_slip(found.fit)
   }
 
   proof if @matches.has(found) or @places.has(found) { a_shown_match_is_heard(self, found) }

@@ -23,7 +23,7 @@ pub data Passage {
 
 pub fn describe(found: Fit, played: Part, tapped: Tapping) -> Passage {
   claim if is_heard_in(found, played, tapped) {
-    result.is_true_to(played, tapped) and alignment.slips_in(result.columns) == found.slips
+    result.is_true_to(played, tapped) and result.marks_every_slip(found)
   }
 
   columns = alignment.columns(found, tapped.tap_count(), played.notes.size)

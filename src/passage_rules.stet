@@ -9,6 +9,10 @@ pub spec fn Passage.is_true_to(self, played: Part, tapped: Tapping) -> Bool {
     and @has_its_key(played.notes, tapped)
 }
 
+pub spec fn Passage.marks_every_slip(self, found: Fit) -> Bool {
+  alignment.only_anchors_fit(found, @columns) and alignment.slips_in(@columns) == found.slips
+}
+
 // The bars are those of the passage's earliest and latest notes, whether or not they fit.
 spec fn Passage.has_its_bars(self, notes: [Note]) -> Bool {
   (any first in @columns {
