@@ -31,6 +31,7 @@
   that isn't enough, it shows just the slips.
 - A match that's wider than the screen opens scrolled toward its last slip, but never past its first.
   The marks of any slips that are out of view are beside "◀ 4 more" or "4 more ▶".
+- A terminal that's smaller than 50 columns by 12 rows still works, but may cut marks off.
 - The list names a change of key without its whole octaves, and an opened match has them.
 - Switching to ups and downs starts from the shape of the pitches, unless some have been tapped
   already. Each mode keeps its melody, and Esc clears both.
