@@ -1,11 +1,10 @@
 // The program's state, and what the composer can do to it. It knows nothing about the screen.
 part app_proofs
 
-import ./alignment
 import ./fit
-import ./promises
 import ./library { Library }
 import ./passage { Passage }
+import ./promises
 import ./query { Forgiveness, Query }
 import ./search { Match }
 import ./tapping { Tap, Tapping }

@@ -71,7 +71,8 @@ pub fn rank(query: Query, cues: [Lines]) -> List<Match> {
   for cue, lines in cues {
     // The matches are found in the library's order, which the sort keeps among ties.
     invariant every later in 0..matches.size {
-      every earlier in 0..later { matches[earlier].cue < matches[later].cue }
+      matches[later].cue < cue
+        and every earlier in 0..later { matches[earlier].cue < matches[later].cue }
     }
 
     if best_in_cue(query, cue, lines) is some(found) { matches.push(found) }
