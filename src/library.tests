@@ -72,6 +72,12 @@ test "a cue's passages are in all of its instruments, exact ones first" {
     == ["0 4 0", "0 8 0", "1 0 0", "0 0 1"]
 }
 
+test "a quote that follows another and begins with a wrong note is a passage too" {
+  theme = "D4 G4 A4 Bb4 A4 F4 G4 D4 C4 D4"
+  library = library_of(["Flute: {theme} | E4 G4 A4 Bb4 A4 F4 G4 D4 C4 D4"])
+  expect library.places(by_pitch(theme), 0).map(found => Int(found.fit.slips)) == [0, 1]
+}
+
 test "a cue opens at the passage that the list shows" (case: Case, tunes: List<Tune>) {
   parts = List.filled_by(tunes.size, at => "Harp {at}: {spelled(tunes[at].notes, tunes[at].shift)}")
   library = library_of([parts.join("\n")])
