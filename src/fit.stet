@@ -57,6 +57,13 @@ pub fn all(query: Query, line: [Height]) -> List<Fit> {
     if is_fit(query, line, other) { result.first() is some(found) and found.slips <= other.slips }
   }
 
+  // No passage is lost.
+  claim every other: Fit {
+    if is_fit(query, line, other) {
+      any found in result { stands_for(query, line, found, other) }
+    }
+  }
+
   rows = fill_table(query, line)
   endings = all_endings(query, rows)
   prove every other: Fit {

@@ -57,3 +57,21 @@ pub spec fn sounds_right(query: Query, line: [Height], from: Anchor, to: Anchor)
     }
   }
 }
+
+// A passage's notes are those from its start up to its end, with any wrong ones at either end.
+pub spec fn start_of(fit: Fit) -> Int {
+  first = fit.anchors.first() else return 0
+  max(first.note - first.tap, 0)
+}
+
+pub spec fn end_of(query: Query, line: [Height], fit: Fit) -> Int {
+  last = fit.anchors.last() else return 0
+  min(last.note + query.tap_count() - last.tap, line.size)
+}
+
+// `shown` is `other`, or else a passage that shares a note with it and fits at least as well.
+pub spec fn stands_for(query: Query, line: [Height], shown: Fit, other: Fit) -> Bool {
+  shown.slips <= other.slips
+    and start_of(shown) < end_of(query, line, other)
+    and start_of(other) < end_of(query, line, shown)
+}

@@ -109,6 +109,17 @@ pub fn places(query: Query, cue: Size, lines: Lines) -> List<Match> {
     result.first() is some(found) and is_unbeaten(query, lines, found)
   }
 
+  // A passage is left out only for one of the same instrument that overlaps it and is no worse.
+  claim every part, line in lines {
+    every other: Fit {
+      if fit.is_fit(query, line, other) {
+        any found in result {
+          found.part == part and fit.stands_for(query, line, found.fit, other)
+        }
+      }
+    }
+  }
+
   var matches = List<Match>()
   for part, line in lines {
     invariant every earlier in 0..part {
