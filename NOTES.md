@@ -25,8 +25,8 @@
 - A match may cross rests of any length.
 - An up, a down or a same is measured from the last note that fitted, over any ornaments. After a
   wrong or missing tap, it's measured from the cue's note just before.
-- A cue's passages are shown with the fewest slips first. One that shares a note with a passage
-  that comes before it in that order isn't shown.
+- A cue's passages are shown with the fewest slips first. One is left out only if it shares a note
+  with a shown one that has no more slips. A wrong note at either end counts as one of its notes.
 - A row that's too narrow for all of its marks cuts its longest stretches of `●` short with `…`. If
   that isn't enough, it shows just the slips.
 - A match that's wider than the screen opens scrolled toward its last slip, but never past its first.

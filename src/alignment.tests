@@ -69,24 +69,30 @@ test "a right note near the end of a later passage isn't marked wrong" {
   })
 }
 
-// With so few heights, passages crowd each other far more often than in generated cases.
-test "the marks are true where many passages compete for the same notes" {
-  var rng = random.new(1)
-  for _ in 0..10_000 {
-    heights = 2 + rng.below(2)
-    expect_true_marks(Case {
-      is_shape: rng.below(2) == 0,
-      taps: List.filled_by(2 + rng.below(12), _ => Low(rng.below(heights))),
-      notes: List.filled_by(16, _ => Low(rng.below(heights))),
-      forgiveness: if rng.below(2) == 0 { :a_few } else { :plenty },
-    })
-  }
-}
-
-test "no note is in two passages" (case: Case) {
+fn expect_no_shared_note(case: Case) {
   notes = fit.all(case.query(), case.line())
     .flat_map(found => columns(found, case.taps.size, case.notes.size))
     .filter(column => column.mark is not :missing)
     .map(column => column.note)
   expect Set.of(notes).size == notes.size
+}
+
+test "no note is in two passages" (case: Case) { expect_no_shared_note(case) }
+
+// With so few heights, passages crowd each other far more often than in generated cases.
+test "passages that compete for notes are marked truly, share none and begin with the best" {
+  var rng = random.new(1)
+  for _ in 0..10_000 {
+    heights = 2 + rng.below(2)
+    case = Case {
+      is_shape: rng.below(2) == 0,
+      taps: List.filled_by(2 + rng.below(12), _ => Low(rng.below(heights))),
+      notes: List.filled_by(16, _ => Low(rng.below(heights))),
+      forgiveness: if rng.below(2) == 0 { :a_few } else { :plenty },
+    }
+
+    expect_true_marks(case)
+    expect_no_shared_note(case)
+    expect fit.all(case.query(), case.line()).first() == fit.best(case.query(), case.line())
+  }
 }

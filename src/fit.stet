@@ -32,6 +32,9 @@ data Link {
   budget: i8,
 } where back <= notes and budget + slips <= most_slips
 
+// The notes from `start` up to `end`.
+data Span { start: Size, end: Size }
+
 // Returns the fit with the fewest slips, or none if the melody doesn't fit.
 pub fn best(query: Query, line: [Height]) -> Fit? {
   claim if result is some(found) { is_fit(query, line, found) }
@@ -39,23 +42,23 @@ pub fn best(query: Query, line: [Height]) -> Fit? {
     if is_fit(query, line, other) { result is some(found) and found.slips <= other.slips }
   }
 
-  rows = fill_table(query, line)
-  ending = best_ending(query, rows)
+  rows = fill_table(query, line, is_start_cut: false)
+  ending = best_ending(query, rows, is_end_cut: false)
   prove every other: Fit {
     if is_fit(query, line, other) { ending is some(found) and found.slips <= other.slips }
   } by {
-    admits_chain(query, line, rows, other.anchors, other.anchors.size - 1)
+    admits_chain(query, line, false, rows, other.anchors, other.anchors.size - 1)
   }
 
-  trace_back(query, line, rows, try ending)
+  trace_back(query, line, false, rows, try ending)
 }
 
 // Returns the fits that don't overlap a better one, beginning with the one that `best` finds.
+//
+// A table has just one way to each cell, which may overlap a passage where another way wouldn't. So
+// each gap between the passages that have been found gets a table of its own.
 pub fn all(query: Query, line: [Height]) -> List<Fit> {
   claim every found in result { is_fit(query, line, found) }
-  claim every other: Fit {
-    if is_fit(query, line, other) { result.first() is some(found) and found.slips <= other.slips }
-  }
 
   // No passage is lost.
   claim every other: Fit {
@@ -64,59 +67,106 @@ pub fn all(query: Query, line: [Height]) -> List<Fit> {
     }
   }
 
-  rows = fill_table(query, line)
-  endings = all_endings(query, rows)
-  prove every other: Fit {
-    if is_fit(query, line, other) {
-      endings.first() is some(found) and found.slips <= other.slips
-    }
-  } by {
-    admits_chain(query, line, rows, other.anchors, other.anchors.size - 1)
-  }
-
-  var fits = List<Fit>(), is_taken = List.filled(line.size, false)
-  for at, ending in endings {
-    invariant if at == 0 {
-      fits.is_empty() and every taken in is_taken { not taken }
-    } else {
-      fits.size > 0 and fits[0].slips <= endings[0].slips
+  var fits = List<Fit>(), gaps: List<Span> = [Span { start: 0, end: line.size }]
+  while gaps.pop() is some(gap) {
+    invariant every each in gaps { each.start <= each.end <= line.size }
+    invariant every found in fits { is_fit(query, line, found) }
+    invariant every other: Fit {
+      if is_fit(query, line, other) { is_accounted_for(query, line, fits, gaps, other) }
     }
 
-    if is_taken[ending.note] { continue }
-    found = trace_back(query, line, rows, ending)
+    decreases work_in(gaps)
 
-    // The passage includes the wrong notes at its ends.
-    start = max(found.anchors[0].note - found.anchors[0].tap, 0)
-    end = min(ending.note + rows.size - ending.tap, line.size)
-    if is_taken[start..end].has(true) { continue }
-    is_taken[start..end].fill(true)
-    fits.push(with_last_taps(query, line, found))
+    spec other_work = work_in(gaps)
+    var start = gap.start
+    for found in best_in_gap(query, line, gap) {
+      invariant gap.start <= start <= gap.end
+      invariant every each in gaps { each.start <= each.end <= line.size }
+      invariant every each in fits { is_fit(query, line, each) }
+      invariant work_in(gaps) <= other_work + max(2 * (start - gap.start) - 1, 0)
+      invariant every other: Fit {
+        if is_fit(query, line, other) {
+          is_accounted_for(query, line, fits, gaps, other)
+            or lies_in(query, line, other, start, gap.end)
+        }
+      }
+
+      // If it overlaps the one before, what's left of it is in the next gap.
+      span = span_of(query, line, found)
+      if span.start < start { continue }
+      fits.push(found)
+      gaps.push(Span { start, end: span.start })
+      start = span.end
+    }
+
+    if start > gap.start { gaps.push(Span { start, end: gap.end }) }
   }
 
+  // Ties are in the order that `best_ending` prefers.
+  fits.sort_by(found => (found.slips, -found.last_anchor().tap, found.last_anchor().note))
   fits
 }
 
-// Anchors each tap after the last anchor that does land on its note, so that it isn't marked wrong.
-// There can be one if the table's own way to that cell overlapped another passage.
-fn with_last_taps(query: Query, line: [Height], found: Fit) -> Fit {
+fn Fit.last_anchor(self) -> Anchor { @anchors[@anchors.size - 1] }
+
+// A passage includes the wrong notes at its ends.
+fn span_of(query: Query, line: [Height], found: Fit) -> Span {
   proved require is_fit(query, line, found)
-  claim is_fit(query, line, result) and result.slips <= found.slips
+  claim result.start == start_of(found) and result.end == end_of(query, line, found)
+  claim result.start < result.end
 
-  var anchors = found.anchors, slips = found.slips, last = anchors[anchors.size - 1]
-  for tap in last.tap + 1..query.tap_count() {
-    invariant is_fit(query, line, Fit { anchors, slips }) and slips <= found.slips
-    invariant anchors.last() == last and last.tap < tap
+  proof anchors_lie_between(query, line, found.anchors, 0, found.anchors.size - 1)
+  (first, last) = (found.anchors[0], found.last_anchor())
+  Span {
+    start: max(first.note - first.tap, 0),
+    end: min(last.note + (query.tap_count() - last.tap), line.size),
+  }
+}
 
-    stride = tap - last.tap
-    note = last.note + stride
-    if note < line.size and link_to(query, tap, stride, stride).has_rise(line, note) {
-      last = Anchor { tap, note, slips: last.slips + stride - 1 }
-      anchors.push(last)
-      slips -= 1
+// Returns some of the best fits that lie wholly in the gap, from left to right. They may overlap.
+fn best_in_gap(query: Query, line: [Height], gap: Span) -> List<Fit> {
+  proved require gap.start <= gap.end <= line.size
+  claim every found in result {
+    is_fit(query, line, found) and lies_in(query, line, found, gap.start, gap.end)
+  }
+
+  claim every other: Fit {
+    if is_fit(query, line, other) and lies_in(query, line, other, gap.start, gap.end) {
+      result.size > 0 and every found in result { found.slips <= other.slips }
     }
   }
 
-  Fit { anchors, slips }
+  notes = line[gap.start..gap.end]
+  is_start_cut = gap.start > 0
+  is_end_cut = gap.end < line.size
+  rows = fill_table(query, notes, is_start_cut)
+  ending = best_ending(query, rows, is_end_cut)
+  prove every other: Fit {
+    if is_fit(query, line, other) and lies_in(query, line, other, gap.start, gap.end) {
+      ending is some(found) and found.slips <= other.slips
+    }
+  } by {
+    admits_fit_in_gap(query, line, gap, rows, other)
+  }
+
+  first = ending else return []
+  cells = last_cells(rows, first.tap, is_end_cut)
+  var fits = List<Fit>()
+  for note in first.note..cells.size {
+    invariant note == first.note or fits.size > 0
+    invariant every found in fits {
+      is_fit(query, line, found)
+        and lies_in(query, line, found, gap.start, gap.end)
+        and found.slips == first.slips
+    }
+
+    if cells[note] != cells[first.note] { continue }
+    var found = trace_back(query, notes, is_start_cut, rows, Ending { ..first, note })
+    for edit anchor in found.anchors { anchor.note += gap.start }
+    fits.push(found)
+  }
+
+  fits
 }
 
 // The cell of a fit's last anchor, and the slips of the whole fit.
@@ -129,10 +179,20 @@ spec fn is_ending(query: Query, rows: [List<Cell>], ending: Ending) -> Bool {
     and ending.slips <= query.allowance(rows.size - 1)
 }
 
-fn best_ending(query: Query, rows: [List<Cell>]) -> Ending? {
-  claim if result is some(found) { is_ending(query, rows, found) }
+// Returns the cells in which this tap may be a fit's last anchor. If the end of the line has been
+// cut off, the later taps can't be missing beyond it, so each of them needs a note.
+fn last_cells(rows: [List<Cell>], tap: Size, is_end_cut: Bool) -> [Cell] {
+  notes_needed = if is_end_cut { rows.size - 1 - tap } else { 0 }
+  rows[tap].first_items(max(rows[tap].size - notes_needed, 0))
+}
+
+fn best_ending(query: Query, rows: [List<Cell>], is_end_cut: Bool) -> Ending? {
+  claim if result is some(found) {
+    is_ending(query, rows, found) and found.note < last_cells(rows, found.tap, is_end_cut).size
+  }
+
   claim every tap in 0..rows.size {
-    every cell in rows[tap] {
+    every cell in last_cells(rows, tap, is_end_cut) {
       slips = cell + (rows.size - 1 - tap)
       if slips <= query.allowance(rows.size - 1) { result is some(found) and found.slips <= slips }
     }
@@ -140,44 +200,14 @@ fn best_ending(query: Query, rows: [List<Cell>]) -> Ending? {
 
   var found: Ending? = none
   for tap in reverse max(rows.size - 1 - most_slips, 0)..rows.size {
-    note = rows[tap].find(lowest(rows[tap])) else continue
+    cells = last_cells(rows, tap, is_end_cut)
+    note = cells.find(lowest(cells)) else continue
     ending = ending_at(query, rows, tap, note) else continue
     if found is some(other) and other.slips <= ending.slips { continue }
     found = ending
   }
 
   found
-}
-
-// Those with the fewest slips come first, and ties are in the order that `best_ending` prefers.
-fn all_endings(query: Query, rows: [List<Cell>]) -> List<Ending> {
-  claim every ending in result { is_ending(query, rows, ending) }
-  claim every tap in 0..rows.size {
-    every cell in rows[tap] {
-      slips = cell + (rows.size - 1 - tap)
-      if slips <= query.allowance(rows.size - 1) { result.size > 0 and result[0].slips <= slips }
-    }
-  }
-
-  var endings = List<Ending>()
-  for tap in reverse max(rows.size - 1 - most_slips, 0)..rows.size {
-    invariant every later in tap..rows.size {
-      every note in 0..rows[later].size { has_ending_for(query, rows, later, note, endings) }
-    }
-
-    for note in 0..rows[tap].size {
-      invariant every later in tap + 1..rows.size {
-        every each in 0..rows[later].size { has_ending_for(query, rows, later, each, endings) }
-      }
-
-      invariant every earlier in 0..note { has_ending_for(query, rows, tap, earlier, endings) }
-
-      if ending_at(query, rows, tap, note) is some(ending) { endings.push(ending) }
-    }
-  }
-
-  endings.sort_by(ending => ending.slips)
-  endings
 }
 
 fn ending_at(query: Query, rows: [List<Cell>], tap: Size, note: Size) -> Ending? {
@@ -229,28 +259,32 @@ inline fn Link.has_rise(self, line: [Height], note: Size) -> Bool {
   (@low <= rise) & (rise <= @high)
 }
 
-fn fill_table(query: Query, line: [Height]) -> List<List<Cell>> {
-  claim result.size == query.tap_count() and has_size(line, result) and is_full(query, line, result)
-  claim is_sound(query, line, result)
+// If the start of the line has been cut off, no tap can be missing from before it.
+fn fill_table(query: Query, line: [Height], is_start_cut: Bool) -> List<List<Cell>> {
+  claim result.size == query.tap_count()
+    and has_size(line, result)
+    and is_full(query, line, is_start_cut, result)
+  claim is_sound(query, line, is_start_cut, result)
 
   var rows = List<List<Cell>>()
   for tap in 0..query.tap_count() {
-    invariant rows.size == tap and has_size(line, rows) and is_full(query, line, rows)
-    invariant is_sound(query, line, rows)
+    invariant rows.size == tap and has_size(line, rows) and is_full(query, line, is_start_cut, rows)
+    invariant is_sound(query, line, is_start_cut, rows)
 
-    rows.push(next_row(query, line, rows))
+    rows.push(next_row(query, line, is_start_cut, rows))
   }
 
   rows
 }
 
-fn next_row(query: Query, line: [Height], rows: [List<Cell>]) -> List<Cell> {
+fn next_row(query: Query, line: [Height], is_start_cut: Bool, rows: [List<Cell>]) -> List<Cell> {
   proved require rows.size < query.tap_count() and has_size(line, rows)
-  claim result.size == line.size and is_full_row(query, line, rows, rows.size, result)
-  claim is_sound_row(query, line, rows, rows.size, result)
+  claim result.size == line.size and is_full_row(query, line, is_start_cut, rows, rows.size, result)
+  claim is_sound_row(query, line, is_start_cut, rows, rows.size, result)
 
   tap = rows.size
   var row = List.filled(line.size, if may_start_at(query, tap) { Cell(tap) } else { out_of_reach })
+  if is_start_cut { row[..min(tap, line.size)].fill(out_of_reach) }
   for taps in 1..min(tap, most_slips + 1) + 1 {
     invariant every from: Anchor {
       every to: Anchor {
@@ -359,12 +393,20 @@ simd fn lowest(row: [Cell]) -> Cell {
   fewest
 }
 
-fn trace_back(query: Query, line: [Height], rows: [List<Cell>], ending: Ending) -> Fit {
+fn trace_back(
+  query: Query,
+  line: [Height],
+  is_start_cut: Bool,
+  rows: [List<Cell>],
+  ending: Ending,
+) -> Fit {
   proved require rows.size == query.tap_count()
     and has_size(line, rows)
-    and is_sound(query, line, rows)
+    and is_sound(query, line, is_start_cut, rows)
     and is_ending(query, rows, ending)
   claim is_fit(query, line, result) and result.slips == ending.slips
+  claim can_open(query, is_start_cut, result.anchors[0])
+  claim result.anchors.last() is some(last) and last.tap == ending.tap and last.note == ending.note
 
   var anchor = Anchor { tap: ending.tap, note: ending.note, slips: rows[ending.tap][ending.note] }
   var anchors: List<Anchor> = [anchor]
@@ -380,7 +422,7 @@ fn trace_back(query: Query, line: [Height], rows: [List<Cell>], ending: Ending) 
   }
 
   // A cell that no link reaches is the start of a fit.
-  prove can_start(query, anchor)
+  prove can_open(query, is_start_cut, anchor)
 
   Fit { anchors, slips: ending.slips }
 }

@@ -1,4 +1,5 @@
-// Why the table misses no fit, and why each of its cells leads back to the start of one.
+// Why the table misses no fit, why each of its cells leads back to the start of one, and why
+// searching the gaps between passages finds all the others.
 part of fit
 
 spec fn has_size(line: [Height], rows: [List<Cell>]) -> Bool {
@@ -10,16 +11,22 @@ spec fn admits(row: [Cell], anchor: Anchor) -> Bool {
   anchor.note < row.size and row[anchor.note] <= anchor.slips
 }
 
+// A fit can start at this anchor, without running off the start of a line that has been cut.
+spec fn can_open(query: Query, is_start_cut: Bool, first: Anchor) -> Bool {
+  can_start(query, first) and (not is_start_cut or first.tap <= first.note)
+}
+
 // `row` admits each anchor of its tap that could start a fit, or follow one that `rows` admit.
 spec fn is_full_row(
   query: Query,
   line: [Height],
+  is_start_cut: Bool,
   rows: [List<Cell>],
   tap: Int,
   row: [Cell],
 ) -> Bool {
   (every first: Anchor {
-    if first.tap == tap and first.note < line.size and can_start(query, first) {
+    if first.tap == tap and first.note < line.size and can_open(query, is_start_cut, first) {
       admits(row, first)
     }
   })
@@ -35,22 +42,26 @@ spec fn is_full_row(
     }
 }
 
-spec fn is_full(query: Query, line: [Height], rows: [List<Cell>]) -> Bool {
-  every tap in 0..rows.size { is_full_row(query, line, rows, tap, rows[tap]) }
+spec fn is_full(query: Query, line: [Height], is_start_cut: Bool, rows: [List<Cell>]) -> Bool {
+  every tap in 0..rows.size { is_full_row(query, line, is_start_cut, rows, tap, rows[tap]) }
 }
 
 proof fn admits_chain(
   query: Query,
   line: [Height],
+  is_start_cut: Bool,
   rows: [List<Cell>],
   anchors: [Anchor],
   at: Int,
 ) {
-  require rows.size == query.tap_count(), is_full(query, line, rows)
+  require rows.size == query.tap_count(), is_full(query, line, is_start_cut, rows)
   require is_chain(query, line, anchors), 0 <= at < anchors.size
+  require can_open(query, is_start_cut, anchors[0])
   claim admits(rows[anchors[at].tap], anchors[at])
 
-  if at > 0 { admits_chain(query, line, rows, anchors, at - 1) }
+  if at > 0 {
+    admits_chain(query, line, is_start_cut, rows, anchors, at - 1)
+  }
 }
 
 // The row's cell for this anchor has exactly its slips.
@@ -75,20 +86,23 @@ spec fn is_reached_from(
 spec fn is_sound_row(
   query: Query,
   line: [Height],
+  is_start_cut: Bool,
   rows: [List<Cell>],
   tap: Int,
   row: [Cell],
 ) -> Bool {
   every to: Anchor {
     if to.tap == tap and holds(row, to) {
-      can_start(query, to)
+      can_open(query, is_start_cut, to)
         or any earlier in 0..rows.size { is_reached_from(query, line, earlier, rows[earlier], to) }
     }
   }
 }
 
-spec fn is_sound(query: Query, line: [Height], rows: [List<Cell>]) -> Bool {
-  every tap in 0..rows.size { is_sound_row(query, line, rows, tap, rows[tap]) }
+spec fn is_sound(query: Query, line: [Height], is_start_cut: Bool, rows: [List<Cell>]) -> Bool {
+  every tap in 0..rows.size {
+    is_sound_row(query, line, is_start_cut, rows, tap, rows[tap])
+  }
 }
 
 spec fn Link.leads_to(self, source: [Cell], line: [Height], note: Int, slips: Int) -> Bool {
@@ -99,15 +113,44 @@ spec fn Link.leads_to(self, source: [Cell], line: [Height], note: Int, slips: In
     and slips == source[note - @notes] + @slips
 }
 
-// If a fit can end at this cell, one of `endings` has as many slips.
-spec fn has_ending_for(
+spec fn lies_in(query: Query, line: [Height], fit: Fit, start: Int, end: Int) -> Bool {
+  start <= start_of(fit) and end_of(query, line, fit) <= end
+}
+
+// A passage that has been found stands for `other`, or else it's in a gap that's yet to be
+// searched.
+spec fn is_accounted_for(
   query: Query,
-  rows: [List<Cell>],
-  tap: Int,
-  note: Int,
-  endings: [Ending],
+  line: [Height],
+  fits: [Fit],
+  gaps: [Span],
+  other: Fit,
 ) -> Bool {
-  if not (0 <= tap < rows.size and 0 <= note < rows[tap].size) { return false }
-  slips = rows[tap][note] + (rows.size - 1 - tap)
-  slips > query.allowance(rows.size - 1) or any ending in endings { ending.slips == slips }
+  (any found in fits { stands_for(query, line, found, other) })
+    or any gap in gaps { lies_in(query, line, other, gap.start, gap.end) }
+}
+
+// A passage takes a note at least, which outweighs the one more gap that it leaves.
+spec fn work_in(gaps: [Span]) -> Int { gaps.sum(gap => 2 * (gap.end - gap.start) + 1) }
+
+proof fn anchors_lie_between(query: Query, line: [Height], anchors: [Anchor], from: Int, to: Int) {
+  require is_chain(query, line, anchors), 0 <= from <= to < anchors.size
+  claim every at in from..to + 1 { anchors[from].note <= anchors[at].note <= anchors[to].note }
+
+  if from < to { anchors_lie_between(query, line, anchors, from, to - 1) }
+}
+
+// A fit that lies in a gap is a fit of the gap's own notes, so their table has its last anchor.
+proof fn admits_fit_in_gap(query: Query, line: [Height], gap: Span, rows: [List<Cell>], fit: Fit) {
+  require gap.start <= gap.end <= line.size, rows.size == query.tap_count()
+  require is_full(query, line[gap.start..gap.end], gap.start > 0, rows)
+  require is_fit(query, line, fit), lies_in(query, line, fit, gap.start, gap.end)
+  claim fit.anchors.last() is some(last)
+    and 0 <= last.note - gap.start < rows[last.tap].size
+    and rows[last.tap][last.note - gap.start] <= last.slips
+
+  last_at = fit.anchors.size - 1
+  anchors_lie_between(query, line, fit.anchors, 0, last_at)
+  moved = fit.anchors.map(anchor => Anchor { ..anchor, note: anchor.note - gap.start })
+  admits_chain(query, line[gap.start..gap.end], gap.start > 0, rows, moved, last_at)
 }

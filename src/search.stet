@@ -125,18 +125,14 @@ pub fn places(query: Query, cue: Size, lines: Lines) -> List<Match> {
     invariant every earlier in 0..part {
       every other: Fit {
         if fit.is_fit(query, lines[earlier], other) {
-          any found in matches { found.fit.slips <= other.slips }
+          any found in matches {
+            found.part == earlier and fit.stands_for(query, lines[earlier], found.fit, other)
+          }
         }
       }
     }
 
-    spec count = matches.size
     matches.extend(fit.all(query, line).map(found => Match { cue, part, fit: found }))
-    prove every other: Fit {
-      if fit.is_fit(query, line, other) {
-        count < matches.size and matches[count].fit.slips <= other.slips
-      }
-    }
   }
 
   matches.sort_by(each => each.fit.slips)
