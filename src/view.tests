@@ -119,6 +119,11 @@ test "ups and downs start from the pitches, and switching back loses neither" {
   expect screen_after("ceed\tu{escape}") == screen_after("\t")
 }
 
+test "Tab starts from the pitches as they are now, and not as they were at an earlier Tab" {
+  expect screen_after("ceg\t\tfe\t").contains("* ↑ ↑ ↓ ↓ _")
+  expect screen_after("ceg\t\t{backspace.repeat(3)}gfedc\t").contains("* ↓ ↓ ↓ ↓ _")
+}
+
 test "Left and Right forgive less and more" {
   expect screen_after("{theme}{left}{left}").contains("1 of 3 cues")
   expect screen_after("{theme}{left}{left}").contains("Forgiving nothing")
