@@ -33,8 +33,8 @@
   The marks of any slips that are out of view are beside "◀ 4 more" or "4 more ▶".
 - A terminal that's smaller than 50 columns by 12 rows still works, but may cut marks off.
 - The list names a change of key without its whole octaves, and an opened match has them.
-- Switching to ups and downs starts from the shape of the pitches, unless some have been tapped
-  already. Each mode keeps its melody, and Esc clears both.
+- Switching to ups and downs starts from the shape of the pitches as they are now. But once an up or
+  a down has been tapped or taken back, those that are left are kept. Esc clears both melodies.
 - Instruments are the same only if their names are, including case.
 - A file that can't be read, or has a mistake such as a tie that leads nowhere, is left out whole.
   The screen shows how many there are and the first, standard error has them all, and the exit code

@@ -21,12 +21,19 @@ pub type Tapping {
   pub readonly mode: Mode = :pitches,
   pub readonly pitches: List<Pitch> = [],
   pub readonly directions: List<Direction> = [],
+  // The composer has changed the ups and downs, so Tab mustn't replace them.
+  has_own_shape: Bool = false,
 }
 
 pub fn Tapping.new() -> Tapping { Tapping {} }
 
 pub fn Tapping.apply(edit self, tap: Tap) {
   claim if (old self).is_note(tap) { @is_one_note_on(old self, tap) }
+
+  // Only a change to the ups and downs makes them the composer's own.
+  claim if @has_own_shape and not old @has_own_shape {
+    tap is :direction(_) or (tap is :undo and @mode is :shape)
+  }
 
   match tap {
     :letter(letter) => {
@@ -36,8 +43,15 @@ pub fn Tapping.apply(edit self, tap: Tap) {
     :flatten => @change_last(last => last.altered(-1))
     :octave_up => @change_last(last => last.octaves_up(1))
     :octave_down => @change_last(last => last.octaves_up(-1))
-    :direction(direction) => @directions.push(direction)
-    :undo => if @mode is :pitches { _ = @pitches.pop() } else { _ = @directions.pop() }
+    :direction(direction) => {
+      @directions.push(direction)
+      @has_own_shape = true
+    }
+    :undo if @mode is :pitches => _ = @pitches.pop()
+    :undo => {
+      _ = @directions.pop()
+      @has_own_shape = not @directions.is_empty()
+    }
     :clear => self = Tapping { mode: @mode }
     :switch_mode => @switch_mode()
   }
@@ -49,17 +63,18 @@ fn Tapping.change_last(edit self, change: fn(Pitch) -> Pitch?) {
   @pitches[@pitches.size - 1] = change(last) else return
 }
 
-// If no ups and downs have been tapped, they start as those of the pitches.
+// Unless the ups and downs are the composer's own, they start as those of the pitches.
 fn Tapping.switch_mode(edit self) {
   claim @mode != old @mode and @pitches == old @pitches
-  claim if @mode is :shape and (old @directions).is_empty() {
+  claim if @mode is :shape and not old @has_own_shape {
     is_shape_of(@pitches, @directions)
   } else {
     @directions == old @directions
   }
 
   @mode = if @mode is :pitches { :shape } else { :pitches }
-  if @mode is :shape and @directions.is_empty() {
+  if @mode is :shape and not @has_own_shape {
+    @directions.clear()
     for at in 1..@pitches.size {
       @directions.push(direction_of(@pitches[at - 1].interval_to(@pitches[at])))
     }
