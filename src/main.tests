@@ -1,4 +1,5 @@
 // These tests run the real main on a fake terminal. Time is simulated, so waiting takes no time.
+import file_details
 import sockets { FakeSignals }
 import system { FakeDisk, FakeEnv, FakeLog, FakeStdin, FakeStdout }
 import unix { FakeTerminal }
@@ -16,7 +17,7 @@ fn disk_with_cues() -> FakeDisk {
 }
 
 with Env = FakeEnv { vars: Map(), arguments: ["cues"] },
-  Fs, Disk, FileInfo = disk_with_cues(),
+  Fs, Disk, FileInfo, FileControl = disk_with_cues(),
   Log = FakeLog.new(),
   Signals = FakeSignals.new(),
   Stdin = FakeStdin { input: [], stays_open: true },
@@ -62,6 +63,23 @@ test "it loads the note lists below a folder, each of them once" {
   Env.arguments = ["cues/dawn.notes", "cues"]
   Stdin.after(1s, "q")
   expect main() == 0 and last_screen().contains("2 cues") and Log.lines.is_empty()
+}
+
+test "a note list is one cue, however its name is spelled" {
+  run_as_written()
+  other_name = each("./cues", "/here/cues", "cues/act 2/..", "cues/./dawn.notes", "shortcut")
+  file_details.make_symlink("cues", "shortcut")
+  Env.arguments = ["cues", other_name]
+  Stdin.after(1s, "q")
+  expect main() == 0 and last_screen().contains("2 cues")
+}
+
+test "a link to a note list isn't another cue, but a copy of one is" {
+  run_as_written()
+  file_details.make_symlink("dawn.notes", "cues/latest.notes")
+  Fs.files["cues/reprise.notes"] = copy Fs.files["cues/dawn.notes"]
+  Stdin.after(1s, "q")
+  expect main() == 0 and last_screen().contains("3 cues") and last_screen().contains("reprise")
 }
 
 test "a bad file is reported, and the others are still searched" {
