@@ -39,4 +39,6 @@
 - A file that can't be read, or has a mistake such as a tie that leads nowhere, is left out whole.
   The screen shows how many there are and the first, standard error has them all, and the exit code
   is 1. If no cue is left, the screen doesn't open.
-- In a folder, hidden files and folders are passed over, and links to folders aren't followed.
+- In a folder, hidden files and folders are passed over, and links to folders aren't followed. A link
+  to a file outside the folder is reported as a file that can't be read.
+- A file is one cue, however many names or links lead to it. A copy is another cue.

@@ -6,22 +6,19 @@ import ./cue { Cue }
 pub type Loading {
   pub readonly cues: List<Cue> = [],
   pub readonly problems: List<Text> = [],
-  seen: Set<Text> = Set(),
+  // The device and the inode of each file so far, since one file can have many names.
+  seen: Set<(Int, Int)> = Set(),
 }
 
 pub fn Loading.new() -> Loading { Loading {} }
 
 // Adds a file, or the note lists in a folder and below it, apart from hidden ones.
 pub fn Loading.add(edit self, path: Path) {
-  stat = io.stat(path) catch e { return @problems.push("{e.unquoted()}") }
+  stat = io.stat(path) catch e { return @report(e) }
   if stat?.kind != :folder { return @add_file(path) }
 
-  entries = io.walk(
-    path,
-    below => not is_hidden(below),
-    on_failure: (_, e) => @problems.push("{e.unquoted()}"),
-  ) catch e {
-    return @problems.push("{e.unquoted()}")
+  entries = io.walk(path, below => not is_hidden(below), on_failure: (_, e) => @report(e)) catch e {
+    return @report(e)
   }
 
   for entry in entries {
@@ -31,16 +28,23 @@ pub fn Loading.add(edit self, path: Path) {
 }
 
 fn Loading.add_file(edit self, path: Path) {
-  file = path.display()
-  if @seen.has(file) { return }
-  @seen.add(file)
+  // A file counts as seen only once it's been read, since another of its names may be allowed.
+  text = io.read_text(path) catch e { return @report(e) }
+  stat = io.stat(path) catch e { return @report(e) }
+  if stat is some(found) {
+    if @seen.has((found.device, found.inode)) { return }
+    @seen.add((found.device, found.inode))
+  }
 
-  text = io.read_text(path) catch e { return @problems.push("{e.unquoted()}") }
+  file = path.display()
   music = cue.parse(text, file) catch e {
     return @problems.push("{file}:{e.line_number}: {e.problem.message()}")
   }
 
   @cues.push(music)
 }
+
+// A name that's given twice is still just one problem.
+fn Loading.report(edit self, error: io.Error) { _ = @problems.push_unique("{error.unquoted()}") }
 
 fn is_hidden(path: Str) -> Bool { cue.file_name(path).starts_with(".") }

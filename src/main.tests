@@ -93,7 +93,7 @@ test "a bad file is reported, and the others are still searched" {
 }
 
 test "it doesn't start without a cue" {
-  Env.arguments = ["nowhere"]
+  Env.arguments = List.filled(each(1, 2), "nowhere")
   expect main() == 1 and Stdout.out.is_empty()
   expect Log.lines == [
     "find-that-tune: nowhere: no such file or folder",
