@@ -13,6 +13,10 @@ test "a cue has its own title, or else its file's name" {
   expect parse(each("", "title:", "Flute: C4"), "act 1/dawn.notes").title == "dawn"
 }
 
+test "a title or a comment doesn't swallow the notes where lines end with CR alone" {
+  expect melodies("{each("title: Dawn", "# A comment")}\rFlute: C4 D4\r") == "Flute: C4/1 D4/1"
+}
+
 test "an instrument's lines are joined, and kept apart from the others'" {
   expect melodies("Flute: C4 D4 | E4\nViolin II: G3\nFlute: | F4 |\nFlute: G4")
     == "Flute: C4/1 D4/1 E4/2 F4/3 G4/4; Violin II: G3/1"
