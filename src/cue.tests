@@ -17,6 +17,37 @@ test "a title or a comment doesn't swallow the notes where lines end with CR alo
   expect melodies("{each("title: Dawn", "# A comment")}\rFlute: C4 D4\r") == "Flute: C4/1 D4/1"
 }
 
+table Line | text: Str {
+  title    | "title: Dawn"
+  comment  | "# A comment"
+  blank    | " "
+  flute    | "Flute: C4 | D4"
+  oboe     | "Oboe @3: E4"
+  typo     | "Flute: H4"
+}
+
+table LineEnd | text: Str {
+  lf          | "\n"
+  cr_lf       | "\r\n"
+  cr          | "\r"
+}
+
+test "a file has the same cue, or the same mistake on the same line, however its lines end" (
+  lines: List<(Line, LineEnd)>,
+) {
+  text = lines.map(((line, end)) => "{line.text}{end.text}").join("")
+  music = parse(lines.map(((line, _)) => line.text).join("\n"), "") catch mistake {
+    expect parse(text, "") fails Error {
+      line_number: mistake.line_number,
+      problem: mistake.problem,
+    }
+
+    return
+  }
+
+  expect parse(text, "") == music
+}
+
 test "an instrument's lines are joined, and kept apart from the others'" {
   expect melodies("Flute: C4 D4 | E4\nViolin II: G3\nFlute: | F4 |\nFlute: G4")
     == "Flute: C4/1 D4/1 E4/2 F4/3 G4/4; Violin II: G3/1"
