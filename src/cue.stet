@@ -36,7 +36,10 @@ pub fn file_name(path: Str) -> Str { path.cut_last('/').1 else path }
 // A cue that has no title is named after its file.
 pub fn parse(text: Str, file: Str) -> Cue {
   var title: Text? = none, staves = Map<Text, Staff>()
-  for index, raw_line in text.trim_prefix("\u{feff}").lines() {
+
+  // A line may end with CR alone, which `lines` doesn't know.
+  with_lf = text.trim_prefix("\u{feff}").replace("\r\n", "\n").replace("\r", "\n")
+  for index, raw_line in with_lf.lines() {
     line_number = index + 1
     line = unicode.trim(raw_line)
     if line.is_empty() or line.starts_with("#") { continue }
