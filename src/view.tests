@@ -157,6 +157,13 @@ test "Enter draws both melodies, with the bars, the instrument, the key and ever
     """
 }
 
+test "an instrument's long name doesn't push the bars or the key off the screen" {
+  name = "Symphonic Strings - Violins 1 Legato (con sordino)"
+  library = helpers.library_of(["{name} @120: C#3 | F#3 G#3 A3 | G#3 E3 F#3 | C#3 B2 C#3"])
+  expect screen_after("{theme}\r", state: App.new(library, []))
+    .contains(", bars 120-123: down a semitone and an octave (13 semitones) │")
+}
+
 test "ups and downs are drawn against the cue's pitches" {
   expect screen_after("\tuuuduuddu\r").contains("""
     │ Cue G3 C4 D4 Eb4 D4 Bb3 C4 G3 F3 G3 │
