@@ -1,5 +1,10 @@
 // A Session runs the view with no terminal.
+import ./cue { Cue }
 import ./helpers
+import ./library { Library }
+import ./part { Chord, Part, Written }
+import ./passage { Key }
+import ./pitch { Pitch }
 
 const backspace = "\x7f"
 const escape = "\x1b"
@@ -162,6 +167,27 @@ test "an instrument's long name doesn't push the bars or the key off the screen"
   library = helpers.library_of(["{name} @120: C#3 | F#3 G#3 A3 | G#3 E3 F#3 | C#3 B2 C#3"])
   expect screen_after("{theme}\r", state: App.new(library, []))
     .contains(", bars 120-123: down a semitone and an octave (13 semitones) │")
+}
+
+type Width = Int where 50 <= it <= 140
+
+test "an opened match shows its bars and its key whole, whatever its instrument and the width" (
+  name: Text,
+  bar: u16,
+  note: Pitch,
+  width: Width,
+) {
+  chords = [0, 1].map(later => Chord {
+    bar: Int(bar) + later,
+    notes: [Written { pitch: note, is_tied: false }],
+  })
+
+  music = Cue { title: "Saga", file: "", parts: [Part.new(name.repeat(each(1, 20)), chords)] }
+  heading = screen_after("cc\r", (width, 12), App.new(Library.new([music]), [])).lines()[1]
+  key = Key.moved(Int(note.number()) - 60)
+  expect [key.text(), key.short_text()].any(
+    words => heading.ends_with("bars {bar}-{Int(bar) + 1}: {words} │")
+  )
 }
 
 test "ups and downs are drawn against the cue's pitches" {
