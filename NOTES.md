@@ -32,7 +32,8 @@
 - A match that's wider than the screen opens scrolled toward its last slip, but never past its first.
   The marks of any slips that are out of view are beside "◀ 4 more" or "4 more ▶".
 - A terminal that's smaller than 50 columns by 12 rows still works, but may cut marks off.
-- The list names a change of key without its whole octaves, and an opened match has them.
+- The list names a change of key without its whole octaves, and an opened match has them if
+  there's room. There, an instrument's name is cut short sooner than the bars or the key.
 - Switching to ups and downs starts from the shape of the pitches as they are now. But once an up or
   a down has been tapped or taken back, those that are left are kept. Esc clears both melodies.
 - Instruments are the same only if their names are, including case.

@@ -1,9 +1,11 @@
 // The screen of an opened match, which draws both melodies together.
+import unicode
 import extra/term_ui as ui
 import extra/tui { Frame, Run, Style }
 import ./app { App }
 import ./chart { Slot, Window }
 import ./marks
+import ./passage { Passage }
 import ./search { Match }
 
 const bold = Style { bold: true }
@@ -16,6 +18,9 @@ const narrowest_slot = 5
 const widest_slot = 8
 const context_notes = 2
 
+// How many columns an instrument's name keeps, before the key is shortened for it.
+const shortest_name = 12
+
 // The bar numbers are above the pitches. Below are a blank, each melody's names and the marks.
 const rows_above = 1
 const rows_below = 4
@@ -26,7 +31,7 @@ pub fn show(edit state: App, found: Match) {
   place = state.passage(found)
   title = "{music.title} (match {state.selected + 1} of {state.matches.size})"
   ui.panel(title, height: :fill, padding: (1, 0), () => {
-    ui.label("{place.instrument}, {place.bars_text()}: {place.key.text()}", style: bold)
+    ui.with_size(height: :fixed(1), (width, _) => heading(place, width))
     ui.row(gap: 2, () => {
       ui.label("Passage {state.place + 1} of {state.places.size}: {place.slips_text()}")
       ui.label(music.file, style: dim, align: :right, width: :fill)
@@ -45,6 +50,19 @@ pub fn show(edit state: App, found: Match) {
   if ui.is_pressed(:char('p')) { state.move_place(-1) }
   if ui.is_pressed(:escape) or ui.is_pressed(:enter) { state.close() }
   ui.label("Esc back  ↑↓ other cues  n p other passages  ←→ scroll  q quit", style: dim)
+}
+
+// The bars and the key are never cut off. The instrument's name gives way first, down to a few
+// letters, and then the key is named as it is in the list.
+fn heading(place: Passage, width: Size) {
+  bars = ", {place.bars_text()}: "
+  name_width = min(unicode.display_width(place.instrument), shortest_name)
+  has_room = name_width + bars.size + place.key.text().size <= width
+  rest = bars + if has_room { place.key.text() } else { place.key.short_text() }
+  ui.row(() => {
+    ui.label(place.instrument, style: bold, width: :at_most(max(width - rest.size, 0)))
+    ui.label(rest, style: bold)
+  })
 }
 
 fn scrolling_chart(edit state: App, found: Match, width: Size) {

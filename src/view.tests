@@ -166,7 +166,9 @@ test "an instrument's long name doesn't push the bars or the key off the screen"
   name = "Symphonic Strings - Violins 1 Legato (con sordino)"
   library = helpers.library_of(["{name} @120: C#3 | F#3 G#3 A3 | G#3 E3 F#3 | C#3 B2 C#3"])
   expect screen_after("{theme}\r", state: App.new(library, []))
-    .contains(", bars 120-123: down a semitone and an octave (13 semitones) │")
+    .contains("│ Symphonic Strin…, bars 120-123: down a semitone and an octave (13 semitones) │")
+  expect screen_after("{theme}\r", (50, 12), App.new(library, []))
+    .contains("│ Symphonic Stri…, bars 120-123: down a semitone │")
 }
 
 type Width = Int where 50 <= it <= 140
