@@ -79,7 +79,11 @@ pub fn window(laid: [Slot], room: Size, scroll: Size?) -> Window {
   Window { first, end, slips_before: slips(laid[..first]), slips_after: slips(laid[end..]) }
 }
 
-fn slips(laid: [Slot]) -> List<Mark> { laid.filter_map(slot => slot.slip()) }
+fn slips(laid: [Slot]) -> List<Mark> {
+  claim result.size == laid.count(slot => slot.mark is some(:wrong | :missing | :ornament))
+
+  laid.filter_map(slot => slot.slip())
+}
 
 // Scrolls just far enough to show the last slip, but never past the first.
 fn opening_scroll(laid: [Slot], room: Size) -> Size {

@@ -24,6 +24,9 @@ spec fn is_line_of(played: Part, line: [Height]) -> Bool {
 }
 
 pub fn Library.new(take cues: List<Cue>) -> Library {
+  // No cue is lost or repeated.
+  claim is_permutation(result.cues, old cues)
+
   cues.sort_by(each => unicode.lower(each.title))
   lines = cues.map(each => lines_of(each))
   Library { cues, lines }

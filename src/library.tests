@@ -19,6 +19,11 @@ test "exact matches come first, and equal ones are in order of title" {
     == ["march Tuba 0", "Zenith Flute 0", "Abyss Flute 1"]
 }
 
+test "cues that have the same title are all listed" {
+  library = library_of(["title: Reprise\nFlute: C4 G4", "title: Reprise\nTuba: C2 G2"])
+  expect ranking(library, by_pitch("C4 G4")) == ["Reprise Flute 0", "Reprise Tuba 0"]
+}
+
 test "a melody that's handed from one instrument to another isn't a match" {
   library = library_of(["Flute: C4 G4 F4 E4\nOboe @2: C5 B4 F#4 A4"])
   expect ranking(library, by_pitch("C4 G4 F4 E4 C5 B4 F#4 A4")) == []

@@ -53,6 +53,16 @@ pub proof fn no_more_is_forgiven_than_was_asked(wanted: Query, line: [Height], f
   }
 }
 
+// The claims on a search would all hold of one that forgave nothing, if that were its allowance.
+pub proof fn no_less_is_forgiven_than_was_asked(wanted: Query, tap: Size) {
+  claim wanted.allowance(tap) >= match wanted.forgiveness {
+    :nothing => 0
+    :a_few if wanted.melody is :pitches(_) => if tap < 4 { 1 } else if tap < 8 { 2 } else { 3 }
+    :a_few => if tap < 6 { 1 } else if tap < 12 { 2 } else { 3 }
+    :plenty => 4
+  }
+}
+
 // The notes that aren't forgiven are all in one key.
 pub proof fn a_fit_has_one_key(wanted: Query, line: [Height], found: Fit, at: Size) {
   require fit.is_fit(wanted, line, found), at < found.anchors.size
