@@ -7,6 +7,22 @@
   grew with the melody's length, a new note could bring a cue back, and the list wouldn't narrow.
 - **What is the "change of key"?** It's taken to be the interval from the tapped melody to the
   passage. Ups and downs have no key, so they show the note that the passage starts on.
+- **Should two quotes that share one note both be shown?** Today only one is. So a theme that's
+  played twice, with its last note as the next one's first or without the second pickup, says
+  "Passage 1 of 1". Passages could be allowed to share a note at their ends.
+- **In ups and downs, is one wrong note one slip?** It can turn two directions, and then it's two.
+  `D4 G4 A4 F4 A4 F4 G4 D4 C4 D4` is one slip from the demo's theme by pitch, but drops out at Tab.
+  The direction after a wrong note could be forgiven with it, which would lengthen the list.
+- **Should a long rest end a match?** Today half a theme in bar 1 and the rest in bar 300 is "exact".
+- **Should a chord's lower notes be searched?** Today a theme below a higher note of the same
+  instrument isn't found, unless it's written as an instrument of its own.
+- **Should these be reported as mistakes?** Today they load with no warning: `||`, which adds an
+  empty bar and so moves every later bar number; "Horn" and "horn", which are two instruments that
+  both begin at bar 1; and a file with no notes.
+- **Should titles be in a dictionary's order?** Today "Cue 10" comes before "Cue 2", and "Élégie"
+  after "Zenith".
+- **Should a terminal below 50 by 12 be refused?** Today it's drawn on, and at 40 columns the list
+  has lost its titles and its marks.
 
 ## Rules that must always hold
 1. Moving my melody, or a cue, to another key never changes its rank.
