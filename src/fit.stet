@@ -115,7 +115,6 @@ fn span_of(query: Query, line: [Height], found: Fit) -> Span {
   claim result.start == start_of(found) and result.end == end_of(query, line, found)
   claim result.start < result.end
 
-  proof anchors_lie_between(query, line, found.anchors, 0, found.anchors.size - 1)
   (first, last) = (found.anchors[0], found.last_anchor())
   Span {
     start: max(first.note - first.tap, 0),
@@ -268,7 +267,10 @@ fn fill_table(query: Query, line: [Height], is_start_cut: Bool) -> List<List<Cel
 
   var rows = List<List<Cell>>()
   for tap in 0..query.tap_count() {
+    // The rows so far miss no fit.
     invariant rows.size == tap and has_size(line, rows) and is_full(query, line, is_start_cut, rows)
+
+    // Nor do the rows so far hold anything that isn't part of a fit.
     invariant is_sound(query, line, is_start_cut, rows)
 
     rows.push(next_row(query, line, is_start_cut, rows))
@@ -413,7 +415,6 @@ fn trace_back(
   spec last = anchor
   while anchor_before(query, line, rows, anchor) is some(earlier) {
     invariant anchors.size > 0 and anchors[0] == anchor and anchors[anchors.size - 1] == last
-    invariant every each in anchors { is_inside(query, line, each) }
     invariant anchor.tap < rows.size and holds(rows[anchor.tap], anchor)
     decreases anchor.tap
 
