@@ -1,26 +1,11 @@
 # Notes
 
 ## Open questions
-- **What is a note list?** SPEC.md names no format. It's taken to be a text file for each cue, with
-  each instrument's pitches, bar lines, rests and ties. MIDI and MusicXML aren't read.
-- **How many is "a few"?** Three, and fewer near the start of the melody. If the allowance simply
-  grew with the melody's length, a new note could bring a cue back, and the list wouldn't narrow.
-- **What is the "change of key"?** It's taken to be the interval from the tapped melody to the
-  passage. Ups and downs have no key, so they show the note that the passage starts on.
-- **Should two quotes that share one note both be shown?** Today only one is. So a theme that's
-  played twice, with its last note as the next one's first or without the second pickup, says
-  "Passage 1 of 1". Passages could be allowed to share a note at their ends.
-- **In ups and downs, is one wrong note one slip?** It can turn two directions, and then it's two.
-  `D4 G4 A4 F4 A4 F4 G4 D4 C4 D4` is one slip from the demo's theme by pitch, but drops out at Tab.
-  The direction after a wrong note could be forgiven with it, which would lengthen the list.
 - **Should a long rest end a match?** Today half a theme in bar 1 and the rest in bar 300 is "exact".
-- **Should a chord's lower notes be searched?** Today a theme below a higher note of the same
-  instrument isn't found, unless it's written as an instrument of its own.
 - **Should these be reported as mistakes?** Today they load with no warning: `||`, which adds an
   empty bar and so moves every later bar number; "Horn" and "horn", which are two instruments that
   both begin at bar 1; and a file with no notes.
-- **Should titles be in a dictionary's order?** Today "Cue 10" comes before "Cue 2", and "Élégie"
-  after "Zenith".
+- **Should titles be in a dictionary's order?** Today "Cue 10" comes before "Cue 2".
 - **Should a terminal below 50 by 12 be refused?** Today it's drawn on, and at 40 columns the list
   has lost its titles and its marks.
 
@@ -34,15 +19,24 @@
 7. Tapping one more note never adds a cue to the list.
 
 ## Other rules
+- A note list is a text file in README.md's format. MIDI and MusicXML aren't read.
+- "A few" slips are paced as README.md says. If the allowance simply grew with the melody's length,
+  a new note could bring a cue back.
+- The change of key is the interval from the tapped melody to the passage. Ups and downs have no
+  key, so they show the note that the passage starts on.
+- Only a chord's top note is searched.
 - The list has one row for each cue. Cues with as many slips are in order of title, ignoring case.
+  Accented letters come after z.
 - Every slip counts the same, and each note of an ornament is a slip of its own.
 - Pitches are compared with their octaves, so one note in another octave is a wrong note. Spelling
   doesn't matter: F#4 is Gb4, in a tie too.
 - A match may cross rests of any length.
 - An up, a down or a same is measured from the last note that fitted, over any ornaments. After a
   wrong or missing tap, it's measured from the cue's note just before.
+- In ups and downs, each wrong direction is a slip, even if one wrong note caused two.
 - A cue's passages are shown with the fewest slips first. One is left out only if it shares a note
   with a shown one that has no more slips. A wrong note at either end counts as one of its notes.
+  So two quotes that share a note show as one passage.
 - A row that's too narrow for all of its marks cuts its longest stretches of `●` short with `…`. If
   that isn't enough, it shows just the slips.
 - A match that's wider than the screen opens scrolled toward its last slip, but never past its first.
