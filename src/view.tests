@@ -272,3 +272,29 @@ test "no keys make it panic, on a screen of any size" (choices: List<u8>, column
   keys = choices.first_items(30).map(choice => all_keys[choice % all_keys.size]).join("")
   expect frame_after("{keys}\r", (columns, rows % 40)).columns == columns
 }
+
+// Its one cue has this note list.
+fn app_of(notes: Str) -> App { App.new(helpers.library_of(["title: Saga\n{notes}"]), []) }
+
+test "three silent bars end a phrase, and the taps beyond it are missing" {
+  state = app_of(
+    each(
+      "Flute: C4 D4 E4\nFlute @5: F4 G4",
+      "Flute: C4 D4 E4 | r | | r | F4 G4",
+      "Flute: C4 D4 E4\nFlute @90: F4 G4",
+    )
+  )
+  expect screen_after("cdefg", state: state).contains("│ Saga 2 slips ●●●?? Flute 1 same key │")
+  expect screen_after("cdefg\r", state: state).contains("│ Flute, bar 1: same key │")
+  expect screen_after("{left}{each("cdefg", "\tuuuu")}", state: state).contains("No cue fits")
+}
+
+test "two silent bars don't end a phrase, and nor do bars that a tied note sounds in" {
+  (notes, bars) = each(
+    ("Flute: C4 D4 E4\nFlute @4: F4 G4", "1-4"),
+    ("Flute: C4 D4 E4~ | E4~ | E4~ | E4 | F4 G4", "1-5"),
+    ("Flute: C4 D4 E4~ | E4 | r | r | F4 G4", "1-5"),
+  )
+  expect screen_after("cdefg\r", state: app_of(notes))
+    .contains("│ Flute, bars {bars}: same key │\n│ Passage 1 of 1: exact │")
+}
