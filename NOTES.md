@@ -1,7 +1,6 @@
 # Notes
 
 ## Open questions
-- **Should a long rest end a match?** Today half a theme in bar 1 and the rest in bar 300 is "exact".
 - **Should these be reported as mistakes?** Today they load with no warning: `||`, which adds an
   empty bar and so moves every later bar number; "Horn" and "horn", which are two instruments that
   both begin at bar 1; and a file with no notes.
@@ -15,8 +14,9 @@
 3. Every forgiven note is marked, and a note that isn't marked really fits.
 4. A match never jumps between instruments.
 5. A tied note is never counted twice.
-6. A cue that quotes my melody, with no more slips than are forgiven, is never left out.
+6. A quote that lies within one phrase, with no more slips than are forgiven, is never left out.
 7. Tapping one more note never adds a cue to the list.
+8. No passage reaches across three silent bars, even with a wrong note or an ornament.
 
 ## Other rules
 - A note list is a text file in README.md's format. MIDI and MusicXML aren't read.
@@ -30,7 +30,8 @@
 - Every slip counts the same, and each note of an ornament is a slip of its own.
 - Pitches are compared with their octaves, so one note in another octave is a wrong note. Spelling
   doesn't matter: F#4 is Gb4, in a tie too.
-- A match may cross rests of any length.
+- A bar is silent only if the instrument sounds nothing in it, not even a chord's lower note.
+- The dim notes that the chart draws around a passage may be from the phrases on either side.
 - An up, a down or a same is measured from the last note that fitted, over any ornaments. After a
   wrong or missing tap, it's measured from the cue's note just before.
 - In ups and downs, each wrong direction is a slip, even if one wrong note caused two.

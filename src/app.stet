@@ -1,7 +1,6 @@
 // The program's state, and what the composer can do to it. It knows nothing about the screen.
 part app_proofs
 
-import ./fit
 import ./library { Library }
 import ./passage { Passage }
 import ./promises
@@ -134,7 +133,7 @@ pub fn App.passage(self, found: Match) -> Passage {
   }
 
   proof if @matches.has(found) or @places.has(found) { a_shown_match_is_heard(self, found) }
-  passage.describe(found.fit, @library.cues[found.cue].parts[found.part], @tapping)
+  passage.describe(found.fit, @library.cues[found.cue].parts[found.part], found.phrase, @tapping)
 }
 
 pub spec fn App.lists_only_cues_of(self, before: App) -> Bool {

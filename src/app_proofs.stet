@@ -39,11 +39,12 @@ proof fn a_shown_match_is_heard(state: App, found: Match) {
   claim passage.is_heard_in(
     found.fit,
     state.library.cues[found.cue].parts[found.part],
+    found.phrase,
     state.tapping,
   )
 
   if state.query() is some(wanted) {
     line = state.library.lines[found.cue][found.part]
-    prove fit.is_fit(wanted, line, found.fit)
+    prove search.fits_phrase(wanted, line, found.phrase, found.fit)
   }
 }

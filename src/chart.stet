@@ -16,22 +16,23 @@ pub data Slot { mark: Mark? = none, note: Note? = none, tap: Dot? = none }
 
 pub fn level_of(note: Note) -> Level { 2 * Int(note.pitch.number()) }
 
-// The taps are moved to the passage's key. There are up to `context` more notes at each end.
+// The taps are moved to the passage's key. There are up to `context` more notes at each end, which
+// may be from another phrase.
 pub fn slots(place: Passage, notes: [Note], tapped: Tapping, context: Size) -> List<Slot> {
   claim result.filter_map(slot => slot.mark) == place.columns.map(column => column.mark)
 
   labels = tapped.labels()
-  var end = place.columns[0].note, level = 0
+  var end = place.phrase.start + place.columns[0].note, level = 0
   var laid = notes[..end].last_items(context).map(note => Slot { note })
   for at, column in place.columns {
     invariant laid.filter_map(slot => slot.mark) == place.columns[..at].map(each => each.mark)
 
     var slot = Slot { mark: column.mark }
-    if column.mark.notes > 0 { slot.note = notes[column.note] }
+    if column.mark.notes > 0 { slot.note = notes[end] }
     if column.mark.taps > 0 {
       level = match place.key {
         :moved(semitones) => 2 * (Int(tapped.pitches[column.tap].number()) + semitones)
-        :starts_on(_) if column.mark is :fits => level_of(notes[column.note])
+        :starts_on(_) if column.mark is :fits => level_of(notes[end])
         :starts_on(_) => level + nudge(tapped.directions[column.tap - 1])
       }
 

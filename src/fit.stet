@@ -6,6 +6,7 @@
 part fit_rules, fit_proofs
 
 import ./query { Height, Query, Slips, most_slips }
+import ./span { Span }
 
 // A tap that lands on the right note. `slips` counts all of those before it.
 pub data Anchor { tap: Size, note: Size, slips: Slips }
@@ -32,9 +33,6 @@ data Link {
   budget: i8,
 } where back <= notes and budget + slips <= most_slips
 
-// The notes from `start` up to `end`.
-data Span { start: Size, end: Size }
-
 // Returns the fit with the fewest slips, or none if the melody doesn't fit.
 pub fn best(query: Query, line: [Height]) -> Fit? {
   claim if result is some(found) { is_fit(query, line, found) }
@@ -51,6 +49,54 @@ pub fn best(query: Query, line: [Height]) -> Fit? {
   }
 
   trace_back(query, line, false, rows, try ending)
+}
+
+// Returns the fewest slips that a fit in each phrase might have, or none if it can't have a fit.
+//
+// A table for each short phrase takes many times as long as one for the whole line. That one runs
+// on over the rests, so it may be too hopeful, but it shows which few phrases are worth a search.
+pub fn hopes(query: Query, line: [Height], phrases: [Span]) -> List<Slips?> {
+  proved require every phrase in phrases { phrase.start <= phrase.end <= line.size }
+  claim result.size == phrases.size
+  claim every at, phrase in phrases { rules_out_no_fit(query, line, phrase, result[at]) }
+
+  // A lone phrase would just get the same table twice.
+  if phrases.size == 1 { return [Slips(0)] }
+
+  rows = fill_table(query, line, is_start_cut: false)
+  phrases.map(phrase => hope_in(query, line, rows, phrase))
+}
+
+fn hope_in(query: Query, line: [Height], rows: [List<Cell>], phrase: Span) -> Slips? {
+  proved require phrase.start <= phrase.end <= line.size
+  proved require rows.size == query.tap_count()
+    and has_size(line, rows)
+    and is_full(query, line, false, rows)
+  claim rules_out_no_fit(query, line, phrase, result)
+
+  var fewest: Slips? = none
+  last_tap = rows.size - 1
+  for tap in max(last_tap - most_slips, 0)..rows.size {
+    invariant every other: Fit {
+      if is_fit(query, line[phrase.start..phrase.end], other) and other.last_anchor().tap < tap {
+        fewest is some(slips) and slips <= other.slips
+      }
+    }
+
+    cell = lowest(rows[tap][phrase.start..phrase.end])
+    prove every other: Fit {
+      if is_fit(query, line[phrase.start..phrase.end], other) and other.last_anchor().tap == tap {
+        cell <= other.last_anchor().slips
+      }
+    } by {
+      admits_fit_in_phrase(query, line, phrase, rows, other)
+    }
+
+    slips = cell + (last_tap - tap)
+    if slips <= (fewest else query.allowance(last_tap)) { fewest = slips }
+  }
+
+  fewest
 }
 
 // Returns the fits that don't overlap a better one, beginning with the one that `best` finds.
@@ -107,7 +153,7 @@ pub fn all(query: Query, line: [Height]) -> List<Fit> {
   fits
 }
 
-fn Fit.last_anchor(self) -> Anchor { @anchors[@anchors.size - 1] }
+pub fn Fit.last_anchor(self) -> Anchor { @anchors[@anchors.size - 1] }
 
 // A passage includes the wrong notes at its ends.
 fn span_of(query: Query, line: [Height], found: Fit) -> Span {

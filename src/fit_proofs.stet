@@ -154,3 +154,21 @@ proof fn admits_fit_in_gap(query: Query, line: [Height], gap: Span, rows: [List<
   moved = fit.anchors.map(anchor => Anchor { ..anchor, note: anchor.note - gap.start })
   admits_chain(query, line[gap.start..gap.end], gap.start > 0, rows, moved, last_at)
 }
+
+// A fit of one phrase is a fit of the whole line, so the line's table has its last anchor.
+proof fn admits_fit_in_phrase(
+  query: Query,
+  line: [Height],
+  phrase: Span,
+  rows: [List<Cell>],
+  fit: Fit,
+) {
+  require phrase.start <= phrase.end <= line.size, rows.size == query.tap_count()
+  require is_full(query, line, false, rows), is_fit(query, line[phrase.start..phrase.end], fit)
+  claim fit.anchors.last() is some(last)
+    and last.note + phrase.start < rows[last.tap].size
+    and rows[last.tap][last.note + phrase.start] <= last.slips
+
+  moved = fit.anchors.map(anchor => Anchor { ..anchor, note: anchor.note + phrase.start })
+  admits_chain(query, line, false, rows, moved, moved.size - 1)
+}

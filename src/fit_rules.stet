@@ -75,3 +75,12 @@ pub spec fn stands_for(query: Query, line: [Height], shown: Fit, other: Fit) -> 
     and start_of(shown) < end_of(query, line, other)
     and start_of(other) < end_of(query, line, shown)
 }
+
+// No fit in the phrase has fewer slips than were hoped for, and with no hope there's no fit.
+pub spec fn rules_out_no_fit(query: Query, line: [Height], phrase: Span, hope: Slips?) -> Bool {
+  phrase.start <= phrase.end <= line.size and every other: Fit {
+    if is_fit(query, line[phrase.start..phrase.end], other) {
+      hope is some(slips) and slips <= other.slips
+    }
+  }
+}

@@ -3,8 +3,8 @@ import unicode
 import ./cue { Cue }
 import ./part { Part }
 import ./pitch { Pitch }
-import ./query { Forgiveness, Height, Query }
-import ./search { Lines, Match }
+import ./query { Forgiveness, Query }
+import ./search { Line, Lines, Match }
 
 // The cues are in order of their titles, and `lines` has each one's notes without their key.
 pub type Library { pub readonly cues: List<Cue>, pub readonly lines: List<Lines> }
@@ -17,10 +17,12 @@ spec fn are_lines_of(music: Cue, lines: Lines) -> Bool {
     and every at in 0..lines.size { is_line_of(music.parts[at], lines[at]) }
 }
 
-spec fn is_line_of(played: Part, line: [Height]) -> Bool {
-  line.size == played.notes.size and every at in 0..line.size {
-    line[at] == played.notes[at].pitch.number() - played.notes[0].pitch.number()
-  }
+spec fn is_line_of(played: Part, line: Line) -> Bool {
+  line.phrases == played.phrases
+    and line.heights.size == played.notes.size
+    and every at in 0..line.heights.size {
+      line.heights[at] == played.notes[at].pitch.number() - played.notes[0].pitch.number()
+    }
 }
 
 pub fn Library.new(take cues: List<Cue>) -> Library {
@@ -35,7 +37,7 @@ pub fn Library.new(take cues: List<Cue>) -> Library {
 fn lines_of(music: Cue) -> Lines {
   claim are_lines_of(music, result)
 
-  music.parts.map(each => query.heights(each.notes.map(note => note.pitch)))
+  music.parts.map(each => Line.new(query.heights(each.notes.map(note => note.pitch)), each.phrases))
 }
 
 pub fn Library.search(self, wanted: Query) -> List<Match> { search.rank(wanted, @lines) }
@@ -51,10 +53,12 @@ pub spec fn is_same_music(original: Cue, moved: Cue) -> Bool {
 }
 
 spec fn has_same_intervals(original: Part, moved: Part) -> Bool {
-  moved.notes.size == original.notes.size and every at in 0..moved.notes.size {
-    moved.notes[at].pitch.number() - original.notes[at].pitch.number()
-      == moved.notes[0].pitch.number() - original.notes[0].pitch.number()
-  }
+  moved.phrases == original.phrases
+    and moved.notes.size == original.notes.size
+    and every at in 0..moved.notes.size {
+      moved.notes[at].pitch.number() - original.notes[at].pitch.number()
+        == moved.notes[0].pitch.number() - original.notes[0].pitch.number()
+    }
 }
 
 pub proof fn moving_cues_changes_no_rank(original: Library, moved: Library, wanted: Query) {

@@ -83,6 +83,13 @@ test "a quote that follows another and begins with a wrong note is a passage too
   expect library.places(by_pitch(theme), 0).map(found => Int(found.fit.slips)) == [0, 1]
 }
 
+test "of two passages with a slip each, one that ends on a right note is first, in any phrase" {
+  library = library_of(["Oboe: C4 G4 F4 E4 B5\nOboe @9: C4 G4 B5 E4 C5"])
+  wanted = by_pitch("C4 G4 F4 E4 C5")
+  expect library.places(wanted, 0).map(found => Int(found.phrase.start)) == [5, 0]
+  expect library.search(wanted)[0].phrase.start == 5
+}
+
 test "a cue opens at the passage that the list shows" (case: Case, tunes: List<Tune>) {
   parts = List.filled_by(tunes.size, at => "Harp {at}: {spelled(tunes[at].notes, tunes[at].shift)}")
   library = library_of([parts.join("\n")])

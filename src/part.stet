@@ -1,5 +1,9 @@
 // One instrument's music, and the line of melody that a listener hears in it.
 import ./pitch { Pitch }
+import ./span { Span }
+
+// So many silent bars in a row end a phrase.
+const long_rest = 3
 
 // A note as it's written. If it's tied, it carries on into the next chord.
 pub data Written { pitch: Pitch, is_tied: Bool }
@@ -11,10 +15,94 @@ pub data Chord { bar: Int, notes: List<Written> }
 // A note of the melody. `chord` is the position of the chord in which it's struck.
 pub data Note { pitch: Pitch, bar: Int, chord: Size }
 
-pub type Part { pub readonly instrument: Text, pub readonly notes: List<Note> }
+pub type Part {
+  pub readonly instrument: Text,
+  pub readonly notes: List<Note>,
+  pub readonly phrases: List<Span>,
+}
+  claim span.divides(@phrases, @notes.size)
 
 pub fn Part.new(instrument: Str, chords: [Chord]) -> Part {
-  Part { instrument, notes: melody_of(chords) }
+  require every at in 1..chords.size { chords[at - 1].bar <= chords[at].bar }
+
+  // No phrase reaches across three silent bars, and nothing else ends one.
+  claim every phrase in result.phrases { is_phrase(chords, result.notes, phrase) }
+
+  proof bars_advance(chords)
+  notes = melody_of(chords)
+  var phrases = List<Span>()
+  for at, note in notes {
+    invariant span.divides(phrases, at)
+    invariant every phrase in phrases { is_phrase(chords, notes, phrase) }
+
+    if at == 0 or has_long_rest(chords, notes[at - 1].chord, note.chord) {
+      phrases.push(Span { start: at, end: at + 1 })
+    } else {
+      phrases[phrases.size - 1].end += 1
+    }
+  }
+
+  Part { instrument, notes, phrases }
+}
+
+// A bar isn't silent if any chord sounds in it, even one that adds no note to the melody.
+fn has_long_rest(chords: [Chord], from: Size, to: Size) -> Bool {
+  proved require is_in_order(chords) and from < to < chords.size
+  proved require not chords[from].notes.is_empty() and not chords[to].notes.is_empty()
+  claim result == falls_silent(chords, chords[from].bar, chords[to].bar)
+
+  var last_heard = chords[from].bar
+  for at in from + 1..to + 1 {
+    invariant any earlier in from..at {
+      chords[earlier].bar == last_heard and not chords[earlier].notes.is_empty()
+    }
+
+    invariant every earlier in 0..at {
+      chords[earlier].notes.is_empty() or chords[earlier].bar <= last_heard
+    }
+
+    invariant not falls_silent(chords, chords[from].bar, last_heard)
+
+    chord = chords[at]
+    if chord.notes.is_empty() { continue }
+    if chord.bar - last_heard > long_rest {
+      prove is_silent(chords, last_heard + 1, last_heard + 3)
+      return true
+    }
+
+    last_heard = chord.bar
+  }
+
+  false
+}
+
+spec fn is_phrase(chords: [Chord], notes: [Note], phrase: Span) -> Bool {
+  phrase.start < phrase.end <= notes.size
+    and not falls_silent(chords, notes[phrase.start].bar, notes[phrase.end - 1].bar)
+    and (phrase.start == 0
+      or falls_silent(chords, notes[phrase.start - 1].bar, notes[phrase.start].bar))
+}
+
+// Between these two bars, there are three in a row in which nothing sounds.
+spec fn falls_silent(chords: [Chord], from: Int, to: Int) -> Bool {
+  any bar in from + 1..to - 2 { is_silent(chords, bar, bar + 2) }
+}
+
+spec fn is_silent(chords: [Chord], first_bar: Int, last_bar: Int) -> Bool {
+  every chord in chords {
+    chord.notes.is_empty() or not (first_bar <= chord.bar <= last_bar)
+  }
+}
+
+spec fn is_in_order(chords: [Chord]) -> Bool {
+  every later in 0..chords.size {
+    every earlier in 0..later { chords[earlier].bar <= chords[later].bar }
+  }
+}
+
+proof fn bars_advance(chords: [Chord]) {
+  require every at in 1..chords.size { chords[at - 1].bar <= chords[at].bar }
+  claim is_in_order(chords)
 }
 
 // Returns the top note of each chord, unless it's only held over from the chord before.

@@ -5,6 +5,7 @@ import ./alignment { Column, Mark }
 import ./fit { Fit }
 import ./part { Note, Part }
 import ./pitch { Pitch }
+import ./span { Span }
 import ./tapping { Tapping }
 
 pub type Key =
@@ -18,22 +19,25 @@ pub data Passage {
   first_bar: Int,
   last_bar: Int,
   key: Key,
+  // The columns count their notes from the start of the phrase.
+  phrase: Span,
   columns: List<Column>,
 }
 
-pub fn describe(found: Fit, played: Part, tapped: Tapping) -> Passage {
-  claim if is_heard_in(found, played, tapped) {
+pub fn describe(found: Fit, played: Part, phrase: Span, tapped: Tapping) -> Passage {
+  claim if is_heard_in(found, played, phrase, tapped) {
     result.is_true_to(played, tapped) and result.marks_every_slip(found)
   }
 
-  columns = alignment.columns(found, tapped.tap_count(), played.notes.size)
-  prove if is_heard_in(found, played, tapped) { alignment.never_goes_back(columns) } by {
-    alignment.columns_advance(columns, tapped.tap_count(), played.notes.size)
+  notes = played.notes[phrase.start..phrase.end]
+  columns = alignment.columns(found, tapped.tap_count(), notes.size)
+  prove if is_heard_in(found, played, phrase, tapped) { alignment.never_goes_back(columns) } by {
+    alignment.columns_advance(columns, tapped.tap_count(), notes.size)
   }
 
   first = columns.first_where(column => column.mark.notes > 0) else panic("a fit has an anchor")
   last = columns.last_where(column => column.mark.notes > 0) else panic("a fit has an anchor")
-  prove if is_heard_in(found, played, tapped) {
+  prove if is_heard_in(found, played, phrase, tapped) {
     every column in columns {
       column.mark is :missing or first.note <= column.note <= last.note
     }
@@ -42,15 +46,16 @@ pub fn describe(found: Fit, played: Part, tapped: Tapping) -> Passage {
   prove columns.has(first) and columns.has(last)
 
   anchor = found.anchors[0]
-  heard = played.notes[anchor.note].pitch
+  heard = notes[anchor.note].pitch
   Passage {
     instrument: played.instrument,
-    first_bar: played.notes[first.note].bar,
-    last_bar: played.notes[last.note].bar,
+    first_bar: notes[first.note].bar,
+    last_bar: notes[last.note].bar,
     key: match tapped.mode {
       :pitches => :moved(tapped.pitches[anchor.tap].interval_to(heard))
       :shape => :starts_on(heard)
     },
+    phrase,
     columns,
   }
 }

@@ -16,7 +16,8 @@ fn tapping_of(letters: Str, is_shape: Bool = false) -> Tapping {
 fn summary(tapped: Tapping, notes: Str) -> Text {
   library = library_of(["Oboe: {notes}"])
   wanted = Query { melody: tapped.melody() else panic("nothing was tapped"), forgiveness: :plenty }
-  place = describe(library.search(wanted)[0].fit, library.cues[0].parts[0], tapped)
+  found = library.search(wanted)[0]
+  place = describe(found.fit, library.cues[0].parts[0], found.phrase, tapped)
   "{place.bars_text()}, {place.key.short_text()}, {place.slips_text()}"
 }
 

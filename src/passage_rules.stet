@@ -3,10 +3,12 @@
 part of passage
 
 pub spec fn Passage.is_true_to(self, played: Part, tapped: Tapping) -> Bool {
+  if not played.phrases.has(@phrase) { return false }
+  notes = played.notes[@phrase.start..@phrase.end]
   @instrument == played.instrument
-    and alignment.is_unbroken(@columns, tapped.tap_count(), played.notes.size)
-    and @has_its_bars(played.notes)
-    and @has_its_key(played.notes, tapped)
+    and alignment.is_unbroken(@columns, tapped.tap_count(), notes.size)
+    and @has_its_bars(notes)
+    and @has_its_key(notes, tapped)
 }
 
 pub spec fn Passage.marks_every_slip(self, found: Fit) -> Bool {
@@ -60,13 +62,15 @@ spec fn is_moved_by(
 }
 
 // All that `describe` needs to know about a fit.
-pub spec fn is_heard_in(found: Fit, played: Part, tapped: Tapping) -> Bool {
-  if not alignment.is_in_order(found, tapped.tap_count(), played.notes.size) { return false }
+pub spec fn is_heard_in(found: Fit, played: Part, phrase: Span, tapped: Tapping) -> Bool {
+  if not played.phrases.has(phrase) { return false }
+  notes = played.notes[phrase.start..phrase.end]
+  if not alignment.is_in_order(found, tapped.tap_count(), notes.size) { return false }
   first = found.anchors[0]
   match tapped.mode {
     :pitches => every anchor in found.anchors {
-      played.notes[anchor.note].pitch.number() - tapped.pitches[anchor.tap].number()
-        == played.notes[first.note].pitch.number() - tapped.pitches[first.tap].number()
+      notes[anchor.note].pitch.number() - tapped.pitches[anchor.tap].number()
+        == notes[first.note].pitch.number() - tapped.pitches[first.tap].number()
     }
     :shape => first.tap == 0
   }

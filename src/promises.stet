@@ -106,11 +106,13 @@ pub proof fn quoted_without_its_last_tap(longer: Query, shorter: Query, lines: L
   claim search.is_quoted(shorter, lines)
 
   prove every line in lines {
-    every found: Fit {
-      if fit.is_fit(longer, line, found) { search.is_quoted(shorter, lines) }
+    every phrase in line.phrases {
+      every found: Fit {
+        if search.fits_phrase(longer, line, phrase, found) { search.is_quoted(shorter, lines) }
+      }
     }
   } by {
-    fits_without_its_last_tap(longer, shorter, line, found)
+    fits_without_its_last_tap(longer, shorter, line.heights[phrase.start..phrase.end], found)
   }
 }
 

@@ -1,16 +1,43 @@
 // Ranks the cues that a melody fits. It sees only heights, so no key can affect the order.
 import ./fit { Fit }
 import ./query { Height, Query }
+import ./span { Span }
+
+// One instrument's notes, without their key.
+pub type Line { pub readonly heights: List<Height>, pub readonly phrases: List<Span> }
+  claim span.divides(@phrases, @heights.size)
+
+pub fn Line.new(take heights: List<Height>, take phrases: List<Span>) -> Line {
+  proved require span.divides(phrases, heights.size)
+
+  Line { heights, phrases }
+}
+
+pub fn Line.heights_in(self, phrase: Span) -> [Height] { @heights[phrase.start..phrase.end] }
 
 // A line of notes for each of a cue's instruments.
-pub type Lines = List<List<Height>>
+pub type Lines = List<Line>
 
-// `cue` and `part` are positions, in the library and in that cue.
-pub data Match { cue: Size, part: Size, fit: Fit }
+// `cue` and `part` are positions, in the library and in that cue. The fit counts its notes from the
+// start of the phrase.
+pub data Match { cue: Size, part: Size, phrase: Span, fit: Fit }
 
-// The match is a real fit, and lies within the line of one instrument.
+// Among one instrument's passages that have as many slips, those with the fewest after their last
+// anchor come first, as they do within a phrase.
+fn Match.order(self) -> (Int, Int, Int) {
+  (@fit.slips, @part, @fit.slips - @fit.last_anchor().slips)
+}
+
+pub spec fn fits_phrase(query: Query, line: Line, phrase: Span, found: Fit) -> Bool {
+  phrase.start <= phrase.end <= line.heights.size
+    and fit.is_fit(query, line.heights[phrase.start..phrase.end], found)
+}
+
+// The match is a real fit, and lies within one phrase of one instrument.
 pub spec fn is_match(query: Query, lines: Lines, found: Match) -> Bool {
-  found.part < lines.size and fit.is_fit(query, lines[found.part], found.fit)
+  found.part < lines.size
+    and lines[found.part].phrases.has(found.phrase)
+    and fits_phrase(query, lines[found.part], found.phrase, found.fit)
 }
 
 pub spec fn is_best_first(matches: [Match]) -> Bool {
@@ -22,15 +49,19 @@ pub spec fn is_best_first(matches: [Match]) -> Bool {
 // No passage of any of these lines fits with fewer slips.
 pub spec fn is_unbeaten(query: Query, lines: Lines, found: Match) -> Bool {
   every line in lines {
-    every other: Fit {
-      if fit.is_fit(query, line, other) { found.fit.slips <= other.slips }
+    every phrase in line.phrases {
+      every other: Fit {
+        if fits_phrase(query, line, phrase, other) { found.fit.slips <= other.slips }
+      }
     }
   }
 }
 
 pub spec fn is_quoted(query: Query, lines: Lines) -> Bool {
   any line in lines {
-    any other: Fit { fit.is_fit(query, line, other) }
+    any phrase in line.phrases {
+      any other: Fit { fits_phrase(query, line, phrase, other) }
+    }
   }
 }
 
@@ -91,12 +122,39 @@ fn best_in_cue(query: Query, cue: Size, lines: Lines) -> Match? {
 
   var best: Match? = none
   for part, line in lines {
-    found = fit.best(query, line) else continue
-    if best is some(other) and other.fit.slips <= found.slips { continue }
-    best = Match { cue, part, fit: found }
+    invariant if best is some(found) { found.cue == cue and is_match(query, lines, found) }
+    invariant every earlier in 0..part {
+      every phrase in lines[earlier].phrases { is_no_worse(query, lines[earlier], phrase, best) }
+    }
+
+    hopes = fit.hopes(query, line.heights, line.phrases)
+    for at, phrase in line.phrases {
+      invariant if best is some(found) { found.cue == cue and is_match(query, lines, found) }
+      invariant every earlier in 0..part {
+        every each in lines[earlier].phrases { is_no_worse(query, lines[earlier], each, best) }
+      }
+
+      invariant every earlier in 0..at { is_no_worse(query, line, line.phrases[earlier], best) }
+
+      hope = hopes[at] else continue
+      if best is some(other) and other.order() <= (hope, part, 0) { continue }
+      fitted = fit.best(query, line.heights_in(phrase)) else continue
+      found = Match { cue, part, phrase, fit: fitted }
+      if best is some(other) and other.order() <= found.order() { continue }
+      best = found
+    }
   }
 
   best
+}
+
+// If the phrase has a fit, `best` has no more slips.
+spec fn is_no_worse(query: Query, line: Line, phrase: Span, best: Match?) -> Bool {
+  every other: Fit {
+    if fits_phrase(query, line, phrase, other) {
+      best is some(found) and found.fit.slips <= other.slips
+    }
+  }
 }
 
 // Returns every passage of one cue that fits, with the fewest slips first.
@@ -109,32 +167,55 @@ pub fn places(query: Query, cue: Size, lines: Lines) -> List<Match> {
     result.first() is some(found) and is_unbeaten(query, lines, found)
   }
 
-  // A passage is left out only for one of the same instrument that overlaps it and is no worse.
   claim every part, line in lines {
-    every other: Fit {
-      if fit.is_fit(query, line, other) {
-        any found in result {
-          found.part == part and fit.stands_for(query, line, found.fit, other)
-        }
-      }
-    }
+    every phrase in line.phrases { has_every_passage(query, line, part, phrase, result) }
   }
 
   var matches = List<Match>()
   for part, line in lines {
+    invariant every found in matches { found.cue == cue and is_match(query, lines, found) }
     invariant every earlier in 0..part {
-      every other: Fit {
-        if fit.is_fit(query, lines[earlier], other) {
-          any found in matches {
-            found.part == earlier and fit.stands_for(query, lines[earlier], found.fit, other)
-          }
-        }
+      every phrase in lines[earlier].phrases {
+        has_every_passage(query, lines[earlier], earlier, phrase, matches)
       }
     }
 
-    matches.extend(fit.all(query, line).map(found => Match { cue, part, fit: found }))
+    for at, phrase in line.phrases {
+      invariant every found in matches { found.cue == cue and is_match(query, lines, found) }
+      invariant every earlier in 0..part {
+        every each in lines[earlier].phrases {
+          has_every_passage(query, lines[earlier], earlier, each, matches)
+        }
+      }
+
+      invariant every earlier in 0..at {
+        has_every_passage(query, line, part, line.phrases[earlier], matches)
+      }
+
+      fits = fit.all(query, line.heights_in(phrase))
+      matches.extend(fits.map(found => Match { cue, part, phrase, fit: found }))
+    }
   }
 
-  matches.sort_by(each => each.fit.slips)
+  matches.sort_by(each => each.order())
   matches
+}
+
+// A passage is left out only for one of the same phrase that overlaps it and is no worse.
+spec fn has_every_passage(
+  query: Query,
+  line: Line,
+  part: Int,
+  phrase: Span,
+  matches: [Match],
+) -> Bool {
+  every other: Fit {
+    if fits_phrase(query, line, phrase, other) {
+      any found in matches {
+        found.part == part
+          and found.phrase == phrase
+          and fit.stands_for(query, line.heights[phrase.start..phrase.end], found.fit, other)
+      }
+    }
+  }
 }

@@ -289,6 +289,15 @@ test "three silent bars end a phrase, and the taps beyond it are missing" {
   expect screen_after("{left}{each("cdefg", "\tuuuu")}", state: state).contains("No cue fits")
 }
 
+test "a later phrase is drawn with its own notes, after those that lead up to it" {
+  state = app_of("Flute: C4 D4\nFlute @5: E4 F4 G4")
+  expect screen_after("{right}defg\r", state: state).contains("""
+    │ Cue C4 D4 E4 F4 G4 │
+    │ You D4 E4 F4 G4 │
+    │ ? ● ● ● │
+    """)
+}
+
 test "two silent bars don't end a phrase, and nor do bars that a tied note sounds in" {
   (notes, bars) = each(
     ("Flute: C4 D4 E4\nFlute @4: F4 G4", "1-4"),
