@@ -95,3 +95,14 @@ test "a tie has to lead to the same pitch" {
 test "no text makes the reader panic" (head: Text, body: Text) {
   _ = parse(each("{head}{body}", "{head}:{body}", "A @{head}: {body}"), "") catch _ {}
 }
+
+test "bar lines with nothing between them are one" {
+  text = each(
+    "Flute: G4 || C4",
+    "Flute: G4|||C4",
+    "Flute: G4 ||\nFlute: C4",
+    "Flute: || G4\nFlute: ||\nFlute: || C4 ||",
+    "Flute: G4~ || G4 C4",
+  )
+  expect melodies(text) == "Flute: G4/1 C4/2"
+}

@@ -307,3 +307,14 @@ test "two silent bars don't end a phrase, and nor do bars that a tied note sound
   expect screen_after("cdefg\r", state: app_of(notes))
     .contains("│ Flute, bars {bars}: same key │\n│ Passage 1 of 1: exact │")
 }
+
+test "a double bar line adds no bar, but two with a space between them do" {
+  (notes, bars) = each(
+    ("Flute: G4 G4 || C4 D4 E4 F4 G4", "bar 2"),
+    ("Flute: G4 G4 ||\nFlute: C4 D4 E4 F4 G4", "bar 2"),
+    ("Flute: G4 G4 | | C4 D4 E4 F4 G4", "bar 3"),
+    ("Flute: C4 D4 E4~ || E4 F4 G4", "bars 1-2"),
+  )
+  expect screen_after("cdefg\r", state: app_of(notes))
+    .contains("│ Flute, {bars}: same key │\n│ Passage 1 of 1: exact │")
+}
