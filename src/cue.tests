@@ -106,3 +106,33 @@ test "bar lines with nothing between them are one" {
   )
   expect melodies(text) == "Flute: G4/1 C4/2"
 }
+
+table Bar | text: Str | note_count: Size {
+  one     | "C4"      | 1
+  two     | " C4 D4 " | 2
+  rest    | " r "     | 0
+  empty   | "| |"     | 0
+}
+
+type Strokes = Int where 1 <= it <= 3
+
+// What comes between two bars: a bar line, or a line's end with or without one on each side.
+type Barrier = bar_line(Strokes) | line_end(closing: Strokes?, opening: Strokes?)
+
+test "each note is in the bar that it was written in, however the bar lines are drawn" (
+  bars: List<(Bar, Barrier)>,
+) {
+  var text = "Flute: |", expected = List<Int>()
+  for at, (bar, barrier) in bars {
+    text.add(bar.text)
+    text.add(match barrier {
+      :bar_line(strokes) => "|".repeat(strokes)
+      :line_end(closing, opening) =>
+        "{"|".repeat(closing else 0)}\nFlute: {"|".repeat(opening else 0)}"
+    })
+
+    expected.grow_by(bar.note_count, at + 1)
+  }
+
+  expect parse(text, "").parts[0].notes.map(note => note.bar) == expected
+}
