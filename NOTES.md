@@ -1,9 +1,8 @@
 # Notes
 
 ## Open questions
-- **Should these be reported as mistakes?** Today they load with no warning: `||`, which adds an
-  empty bar and so moves every later bar number; "Horn" and "horn", which are two instruments that
-  both begin at bar 1; and a file with no notes.
+- **Should these be reported as mistakes?** Today they load with no warning: "Horn" and "horn",
+  which are two instruments that both begin at bar 1, and a file with no notes.
 - **Should titles be in a dictionary's order?** Today "Cue 10" comes before "Cue 2".
 - **Should a terminal below 50 by 12 be refused?** Today it's drawn on, and at 40 columns the list
   has lost its titles and its marks.
@@ -17,6 +16,7 @@
 6. A quote that lies within one phrase, with no more slips than are forgiven, is never left out.
 7. Tapping one more note never adds a cue to the list.
 8. No passage reaches across three silent bars, even with a wrong note or an ornament.
+9. Every bar number on either screen is the one that a musician would count in the note list.
 
 ## Other rules
 - A note list is a text file in README.md's format. MIDI and MusicXML aren't read.

@@ -83,10 +83,10 @@ fn Staff.skip_to(edit self, digits: Str, line_number: Int) {
   @next_bar = bar
 }
 
-// The end of a line ends a bar, so a bar line at either end of it is only decoration.
+// Bar lines with nothing between them are one, and each end of the line counts as a bar line.
 fn Staff.add_bars(edit self, text: Str, line_number: Int) {
-  if text.is_empty() or text == "|" { return }
-  for bar in text.trim_prefix("|").trim_suffix("|").split('|') {
+  for bar in text.split('|') {
+    if bar.is_empty() { continue }
     if bar.is_blank() { @add_chord([], line_number) }
     for word in bar.words() {
       notes = parse_chord(word) else fail Error { line_number, problem: :not_a_note(word) }
