@@ -318,3 +318,10 @@ test "a double bar line adds no bar, but two with a space between them do" {
   expect screen_after("cdefg\r", state: app_of(notes))
     .contains("│ Flute, {bars}: same key │\n│ Passage 1 of 1: exact │")
 }
+
+test "names that differ only in case are one instrument, shown as it's first written" {
+  state = app_of("Horn: G3 G3 | C4 D4 E4\nhorn: F4 G4")
+  expect screen_after("", state: state).contains("│ Saga Horn │")
+  expect screen_after("cdefg\r", state: state)
+    .contains("│ Horn, bars 2-3: same key │\n│ Passage 1 of 1: exact │")
+}
