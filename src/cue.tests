@@ -136,3 +136,26 @@ test "each note is in the bar that it was written in, however the bar lines are 
 
   expect parse(text, "").parts[0].notes.map(note => note.bar) == expected
 }
+
+// Each row is one instrument. An accent is more than a change of case, so it makes another.
+const names = [
+  ["Horn", "horn", "HORN"],
+  ["Flöte", "FLÖTE", "flöte"],
+  ["Flote", "FLOTE", "fLOTE"],
+  ["Baß", "BASS", "baß"],
+  ["Αυλος", "ΑΥΛΟΣ", "αυλος"],
+]
+
+test "a cue is read as if each name were always in the case that it first has" (
+  lines: List<(u8, u8)>,
+) {
+  var as_written = "", as_first = "", first_names = Map<Int, Text>()
+  for (row, column) in lines {
+    name = names[row % 5][column % 3]
+    as_written.add("{name}: C4 | D4\n")
+    as_first.add("{first_names.get_or_insert(row % 5, name)}: C4 | D4\n")
+  }
+
+  expect melodies(as_written) == melodies(as_first)
+  expect parse(as_written, "").parts.map(each => each.instrument) == first_names.values()
+}
