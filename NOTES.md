@@ -1,8 +1,7 @@
 # Notes
 
 ## Open questions
-- **Should these be reported as mistakes?** Today they load with no warning: "Horn" and "horn",
-  which are two instruments that both begin at bar 1, and a file with no notes.
+- **Should a file with no notes be reported as a mistake?** Today it loads with no warning.
 - **Should titles be in a dictionary's order?** Today "Cue 10" comes before "Cue 2".
 - **Should a terminal below 50 by 12 be refused?** Today it's drawn on, and at 40 columns the list
   has lost its titles and its marks.
@@ -47,7 +46,8 @@
   there's room. There, an instrument's name is cut short sooner than the bars or the key.
 - Switching to ups and downs starts from the shape of the pitches as they are now. But once an up or
   a down has been tapped or taken back, those that are left are kept. Esc clears both melodies.
-- Instruments are the same only if their names are, including case.
+- In an instrument's name, ß is the same as SS, and an accented letter is the same however it's
+  encoded. But "Flöte" and "Flote" are two instruments.
 - A file that can't be read, or has a mistake such as a tie that leads nowhere, is left out whole.
   The screen shows how many there are and the first, standard error has them all, and the exit code
   is 1. If no cue is left, the screen doesn't open.

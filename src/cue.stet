@@ -29,7 +29,7 @@ pub fn Problem.message(self) -> Text {
 }
 
 // What has been read for one instrument. `line_number` is where its last chord was.
-type Staff { chords: List<Chord> = [], next_bar: Int = 1, line_number: Int = 0 }
+type Staff { instrument: Text, chords: List<Chord> = [], next_bar: Int = 1, line_number: Int = 0 }
 
 pub fn file_name(path: Str) -> Str { path.cut_last('/').1 else path }
 
@@ -53,16 +53,16 @@ pub fn parse(text: Str, file: Str) -> Cue {
       if title is not none { fail Error { line_number, problem: :second_title } }
       if not body.is_blank() { title = unicode.trim(body) }
     } else {
-      edit staff = staves.get_or_insert(instrument, Staff {})
+      edit staff = staves.get_or_insert(unicode.name_key(instrument), Staff { instrument })
       if first_bar is some(digits) { staff.skip_to(digits.trim(), line_number) }
       staff.add_bars(body.trim(), line_number)
     }
   }
 
   var parts = List<Part>()
-  for instrument, staff in staves {
+  for _, staff in staves {
     staff.check_ties([])
-    parts.push(Part.new(instrument, staff.chords))
+    parts.push(Part.new(staff.instrument, staff.chords))
   }
 
   Cue { title: title else file_name(file).trim_suffix(extension), file, parts }
