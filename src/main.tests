@@ -92,6 +92,23 @@ test "a bad file is reported, and the others are still searched" {
   expect Log.lines.size == 2 and Log.lines[1].contains("cues/wave.notes")
 }
 
+test "a file with no notes is a mistake" {
+  run_as_written()
+  text = each("", "title: Sketch\n# To do", "Flute:", "Flute: r | r\nOboe @9: | |")
+  Fs.files["cues/sketch.notes"] = copy text.bytes
+  Stdin.after(1s, "q")
+  expect main() == 1 and last_screen().contains("2 cues")
+  expect last_screen().contains("1 file wasn't loaded: cues/sketch.notes: it has no notes")
+  expect Log.lines == ["find-that-tune: cues/sketch.notes: it has no notes"]
+}
+
+test "one silent instrument among others isn't a mistake" {
+  run_as_written()
+  Fs.files["cues/solo.notes"] = copy "Flute: r | r\nOboe: C4\nTuba:".bytes
+  Stdin.after(1s, "q")
+  expect main() == 0 and last_screen().contains("3 cues") and Log.lines.is_empty()
+}
+
 test "it doesn't start without a cue" {
   Env.arguments = List.filled(each(1, 2), "nowhere")
   expect main() == 1 and Stdout.out.is_empty()
