@@ -9,6 +9,10 @@ pub type Loading {
   // The device and the inode of each file so far, since one file can have many names.
   seen: Set<(Int, Int)> = Set(),
 }
+  // Every cue has something to search.
+  claim every music in @cues {
+    any played in music.parts { played.notes.size > 0 }
+  }
 
 pub fn Loading.new() -> Loading { Loading {} }
 
