@@ -1,7 +1,6 @@
 # Notes
 
 ## Open questions
-- **Should a file with no notes be reported as a mistake?** Today it loads with no warning.
 - **Should titles be in a dictionary's order?** Today "Cue 10" comes before "Cue 2".
 - **Should a terminal below 50 by 12 be refused?** Today it's drawn on, and at 40 columns the list
   has lost its titles and its marks.
@@ -48,9 +47,9 @@
   a down has been tapped or taken back, those that are left are kept. Esc clears both melodies.
 - In an instrument's name, ß is the same as SS, and an accented letter is the same however it's
   encoded. But "Flöte" and "Flote" are two instruments.
-- A file that can't be read, or has a mistake such as a tie that leads nowhere, is left out whole.
-  The screen shows how many there are and the first, standard error has them all, and the exit code
-  is 1. If no cue is left, the screen doesn't open.
+- A file that can't be read, or has a mistake such as a tie that leads nowhere or no notes at all,
+  is left out whole. The screen shows how many there are and the first, standard error has them
+  all, and the exit code is 1. If no cue is left, the screen doesn't open.
 - In a folder, hidden files and folders are passed over, and links to folders aren't followed. A link
   to a file outside the folder is reported as a file that can't be read.
 - A file is one cue, however many names or links lead to it. A copy is another cue.

@@ -45,6 +45,10 @@ fn Loading.add_file(edit self, path: Path) {
     return @problems.push("{file}:{e.line_number}: {e.problem.message()}")
   }
 
+  if music.parts.all(played => played.notes.is_empty()) {
+    return @problems.push("{file}: it has no notes")
+  }
+
   @cues.push(music)
 }
 
