@@ -102,6 +102,26 @@ test "a file with no notes is a mistake" {
   expect Log.lines == ["find-that-tune: cues/sketch.notes: it has no notes"]
 }
 
+test "titles are in order of their numbers, and files with no notes aren't among them" {
+  run_as_written()
+  for title in ["Cue 10", "Cue 2", "1M10", "1M2"] {
+    Fs.files["reel/{title}.notes"] = copy "title: {title}\nFlute: C4 D4 E4 F4 G4".bytes
+  }
+
+  Fs.files["reel/empty.notes"] = []
+  Fs.files["reel/tacet.notes"] = copy "Flute: r | r".bytes
+  Env.arguments = ["reel"]
+  Stdin.after(1s, each("", "cdefg"))
+  Stdin.after(2s, "q")
+  expect main() == 1 and last_screen().contains("2 files weren't loaded")
+  expect last_screen().lines()[6..10].map(row => row.trim_prefix("│ ").cut_text("  ").0)
+    == ["1M2", "1M10", "Cue 2", "Cue 10"]
+  expect Log.lines == [
+    "find-that-tune: reel/empty.notes: it has no notes",
+    "find-that-tune: reel/tacet.notes: it has no notes",
+  ]
+}
+
 test "one silent instrument among others isn't a mistake" {
   run_as_written()
   Fs.files["cues/solo.notes"] = copy "Flute: r | r\nOboe: C4\nTuba:".bytes
