@@ -19,6 +19,58 @@ test "exact matches come first, and equal ones are in order of title" {
     == ["march Tuba 0", "Zenith Flute 0", "Abyss Flute 1"]
 }
 
+// Checks that the list has these titles in this order, whichever is loaded first.
+fn expect_order(first: Str, second: Str) {
+  for titles in [[first, second], [second, first]] {
+    library = Library.new(titles.map(title => Cue { title, file: "", parts: [] }))
+    expect library.cues.map(music => music.title) == [first, second]
+  }
+}
+
+fn without_digits(text: Str) -> Text {
+  text.chars.filter(char => char is not '0'..='9').map(char => "{char}").join("")
+}
+
+type Zeros = Int where 0 <= it <= 40
+
+test "the smaller number comes first, however long it is and whatever is around it" (
+  numbers: (u64, u64),
+  padding: (Zeros, Zeros),
+  scale: Zeros,
+  before: Text,
+  after: (Text, Text),
+) {
+  if numbers.0 == numbers.1 { return }
+  smaller = "{"0".repeat(padding.0)}{min(numbers.0, numbers.1)}{"0".repeat(scale)}"
+  larger = "{"0".repeat(padding.1)}{max(numbers.0, numbers.1)}{"0".repeat(scale)}"
+  expect_order(
+    "{before}M{smaller}{without_digits(after.0)}",
+    "{before}m{larger}{without_digits(after.1)}",
+  )
+}
+
+test "titles that don't differ at two numbers are in the order of their characters" (
+  first: Text,
+  second: Text,
+  number: u16,
+) {
+  titles = ["{without_digits(first)}{number}", without_digits(second)].sorted_by(
+    title => unicode.lower(title)
+  )
+  if unicode.lower(titles[0]) != unicode.lower(titles[1]) { expect_order(titles[0], titles[1]) }
+}
+
+test "zeros before a number decide only between titles that are otherwise the same" {
+  expect_order("Cue 2a", "Cue 02b")
+  expect_order("Cue 02", "Cue 2")
+}
+
+test "a number comes after a space and before a letter, and an accented letter comes after z" {
+  expect_order("Cue 1", "Cue1")
+  expect_order("Cue 100", "Cue A")
+  expect_order("Zenith", "Élégie")
+}
+
 test "cues that have the same title are all listed" {
   library = library_of(["title: Reprise\nFlute: C4 G4", "title: Reprise\nTuba: C2 G2"])
   expect ranking(library, by_pitch("C4 G4")) == ["Reprise Flute 0", "Reprise Tuba 0"]
