@@ -1,7 +1,6 @@
 # Notes
 
 ## Open questions
-- **Should titles be in a dictionary's order?** Today "Cue 10" comes before "Cue 2".
 - **Should a terminal below 50 by 12 be refused?** Today it's drawn on, and at 40 columns the list
   has lost its titles and its marks.
 
@@ -24,7 +23,8 @@
   key, so they show the note that the passage starts on.
 - Only a chord's top note is searched.
 - The list has one row for each cue. Cues with as many slips are in order of title, ignoring case.
-  Accented letters come after z.
+  Accented letters come after z. Runs of the digits 0 to 9 are compared by their value, and "Cue 02"
+  comes just before "Cue 2".
 - Every slip counts the same, and each note of an ornament is a slip of its own.
 - Pitches are compared with their octaves, so one note in another octave is a wrong note. Spelling
   doesn't matter: F#4 is Gb4, in a tie too.

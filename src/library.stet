@@ -29,9 +29,23 @@ pub fn Library.new(take cues: List<Cue>) -> Library {
   // No cue is lost or repeated.
   claim is_permutation(result.cues, old cues)
 
-  cues.sort_by(each => unicode.lower(each.title))
+  cues.sort_by(each => title_order(each.title))
   lines = cues.map(each => lines_of(each))
   Library { cues, lines }
+}
+
+// A run of digits sorts where any digit does, and then by its value. That may be too large for an
+// Int, so it's compared by its length and its digits. The title itself puts "02" before "2".
+fn title_order(title: Str) -> (List<Int>, Text) {
+  lower = unicode.lower(title)
+  var key = List<Int>()
+  for run in lower.bytes.chunks_by(byte => byte.is_digit()) {
+    significant = run[run.skip(0, "0")..]
+    if run[0].is_digit() { key.extend([Int(u8('0')), significant.size]) }
+    key.extend(significant.map(byte => Int(byte)))
+  }
+
+  (key, lower)
 }
 
 fn lines_of(music: Cue) -> Lines {
