@@ -55,3 +55,9 @@ pub fn Case.is_right(self, tap: Int, note: Int, shift: Int, last_fit: Int?) -> B
 pub fn library_of(texts: [Str]) -> Library {
   Library.new(texts.map(text => cue.parse(text, "") catch _ { panic("can't read {text}") }))
 }
+
+const demo = embed "../demo/"
+
+pub fn demo_library() -> Library {
+  library_of(demo.map(((_, bytes)) => bytes.utf8() else panic("it isn't text")))
+}

@@ -148,11 +148,8 @@ test "a cue opens at the passage that the list shows" (case: Case, tunes: List<T
   expect library.places(case.query(), 0).first() == library.search(case.query()).first()
 }
 
-const demo = embed "../demo/"
-
 test "the demo's cues that quote Mira's theme are found" {
-  library = library_of(demo.map(((_, bytes)) => bytes.utf8() else panic("it isn't text")))
-  expect ranking(library, by_pitch("D4 G4 A4 Bb4 A4 F4 G4 D4 C4 D4")) == [
+  expect ranking(helpers.demo_library(), by_pitch("D4 G4 A4 Bb4 A4 F4 G4 D4 C4 D4")) == [
     "Farewell at the Pier Cello 0",
     "Mira's Theme Flute 0",
     "Title Screen Horn 0",

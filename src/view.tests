@@ -25,10 +25,18 @@ fn new_app() -> App {
   App.new(library, [])
 }
 
+// A terminal that can be resized between keys.
+data Window { session: ui.Session = ui.Session.new((80, 24)), state: App }
+
+fn Window.after(edit self, keys: Str, size: (Int, Int)) -> tui.Frame {
+  @session.resize(size)
+  @session.send_keys(keys)
+  @session.render((edit provider) => with ui.View = edit provider { show(edit @state) })
+}
+
 fn frame_after(keys: Str, size: (Int, Int) = (80, 24), take state: App = new_app()) -> tui.Frame {
-  var session = ui.Session.new(size)
-  session.send_keys(keys)
-  session.render((edit provider) => with ui.View = edit provider { show(edit state) })
+  var window = Window { state }
+  window.after(keys, size)
 }
 
 // Returns the text on the screen after these keys are typed, with each run of spaces as one.
@@ -324,4 +332,21 @@ test "names that differ only in case are one instrument, shown as it's first wri
   expect screen_after("", state: state).contains("│ Saga Horn │")
   expect screen_after("cdefg\r", state: state)
     .contains("│ Horn, bars 2-3: same key │\n│ Passage 1 of 1: exact │")
+}
+
+test "a terminal that's too small says so, and takes no notes until it's enlarged" {
+  var window = Window { state: App.new(helpers.demo_library(), []) }
+  _ = window.after("cdefg", (80, 24))
+  small = each((49, 24), (80, 11))
+  expect window.after("", small).text().trim() == "Needs 50 by 12"
+  expect window.after("a", small).text().trim() == "Needs 50 by 12"
+  screen = window.after("", (50, 12)).text()
+  expect screen.contains("│ C4 D4 E4 F4 G4 _ ") and screen.contains("of 12 cues")
+}
+
+test "q and Ctrl-C still quit on a terminal that's too small" {
+  var window = Window { state: new_app() }
+  _ = window.after(each("", "{theme}\r"), (80, 24))
+  _ = window.after(each("q", "\x03"), (each(1, 49), each(1, 24)))
+  expect window.session.has_quit()
 }
