@@ -350,3 +350,67 @@ test "q and Ctrl-C still quit on a terminal that's too small" {
   _ = window.after(each("q", "\x03"), (each(1, 49), each(1, 24)))
   expect window.session.has_quit()
 }
+
+// Its list is long enough to scroll. Every cue is `long_tune` with four wrong notes, from this bar.
+fn app_with_many_cues(count: Size, bar: u32) -> App {
+  var notes = long_tune.words().list()
+  for at in [3, 14, 27, 39] { notes[at] = "F#5" }
+  texts = List.filled_by(count, at => "title: Z{at}\nHarp @{bar}: {notes.join(" ")}")
+  App.new(helpers.library_of(texts.map(text => text[..])), [])
+}
+
+type Rows = Int where 1 <= it <= 40
+type Columns = Int where 1 <= it <= 100
+
+test "a terminal of any size shows a row's title, bar and every slip, or else just what it needs" (
+  columns: Columns,
+  rows: Rows,
+  bar: u32,
+) {
+  frame = frame_after("{right}{long_keys}", (columns, rows), app_with_many_cues(each(1, 40), bar))
+  if columns < 50 or rows < 12 {
+    expect frame.text().trim() == "Needs 50 by 12".first_bytes(columns).trim()
+  } else {
+    row = ui.highlighted_text(frame)
+    expect row.contains("Z0") and row.count("×") == 4 and row.contains(" {bar} ")
+  }
+}
+
+const page_down = "\x1b[6~"
+const wheel_down = "\x1b[<65;5;8M"
+
+fn keys_of(choices: [u8]) -> Text {
+  all_keys = [
+    "a",
+    "#",
+    "n",
+    "u",
+    "\t",
+    "\r",
+    backspace,
+    left,
+    right,
+    up,
+    up,
+    down,
+    page_down,
+    wheel_down,
+  ]
+  choices.first_items(12).map(choice => all_keys[choice % all_keys.size]).join("")
+}
+
+test "enlarging the terminal brings the screen back as it was, whatever was pressed meanwhile" (
+  before: List<u8>,
+  meanwhile: List<u8>,
+  columns: Columns,
+  rows: Rows,
+) {
+  var window = Window { state: app_with_many_cues(60, 1) }
+  frame = window.after("{each("", "cd")}{keys_of(before)}", (80, 24))
+  small = if columns < 50 { (columns, rows) } else { (columns, 1 + rows % 11) }
+  _ = window.after("", small)
+  _ = window.after("{keys_of(meanwhile)}{escape}", small)
+  enlarged = window.after("", (80, 24))
+  expect enlarged.text() == frame.text()
+  expect ui.highlighted_text(enlarged) == ui.highlighted_text(frame)
+}
