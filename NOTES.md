@@ -1,13 +1,13 @@
 # Notes
 
 ## Open questions
-- **Should a terminal below 50 by 12 be refused?** Today it's drawn on, and at 40 columns the list
-  has lost its titles and its marks.
+None.
 
 ## Rules that must always hold
 1. Moving my melody, or a cue, to another key never changes its rank.
 2. Exact matches always come before approximate ones.
-3. Every forgiven note is marked, and a note that isn't marked really fits.
+3. Whenever a match is on the screen, each of its slips is marked, and a note that isn't marked
+   really fits.
 4. A match never jumps between instruments.
 5. A tied note is never counted twice.
 6. A quote that lies within one phrase, with no more slips than are forgiven, is never left out.
@@ -40,7 +40,7 @@
   that isn't enough, it shows just the slips.
 - A match that's wider than the screen opens scrolled toward its last slip, but never past its first.
   The marks of any slips that are out of view are beside "◀ 4 more" or "4 more ▶".
-- A terminal that's smaller than 50 columns by 12 rows still works, but may cut marks off.
+- While the terminal is too small, only q and Ctrl-C work, and not the mouse or Ctrl-Z.
 - The list names a change of key without its whole octaves, and an opened match has them if
   there's room. There, an instrument's name is cut short sooner than the bars or the key.
 - Switching to ups and downs starts from the shape of the pitches as they are now. But once an up or

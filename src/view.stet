@@ -1,4 +1,5 @@
 // The main screen, and what each key does there.
+import bytes { Bytes }
 import extra/term_ui as ui
 import extra/tui { Style }
 import ./app { App }
@@ -12,15 +13,58 @@ import ./tapping { Mode, Tap }
 const bold = Style { bold: true }
 const dim = Style { dim: true }
 
+// On a smaller terminal, there's no room for the titles and the marks.
+const fewest_columns = 50
+const fewest_rows = 12
+
 // This runs again after every key, so change the state only inside a handler.
 pub fn show(edit state: App) {
-  if state.opened() is some(found) {
-    match_view.show(edit state, found)
-  } else {
-    search_screen(edit state)
-  }
+  with_room(list_name(state), () => {
+    if state.opened() is some(found) {
+      match_view.show(edit state, found)
+    } else {
+      search_screen(edit state)
+    }
+  })
 
   if ui.is_pressed(:char('q')) { ui.quit() }
+}
+
+// A list that isn't drawn forgets how far it was scrolled, so that's kept here.
+type Bookmark { top_row: Size = 0, was_hidden: Bool = false }
+Bookmark is Bytes
+
+// Shows `screen` if the terminal is large enough. `list` is the name of any list that it has.
+fn with_room(list: Str, screen: fn()) {
+  ui.with_state(
+    "room",
+    "",
+    Bookmark {},
+    bytes.try_decode<Bookmark>,
+    bytes.encode_to<Bookmark>,
+    (edit kept) => {
+      ui.with_size((columns, rows) => {
+        if columns < fewest_columns or rows < fewest_rows {
+          kept.was_hidden = true
+          return ask_for_room()
+        }
+
+        screen()
+        if kept.was_hidden {
+          ui.scroll_to(list, kept.top_row)
+          kept.was_hidden = false
+        } else {
+          kept.top_row = ui.visible_items(list).0
+        }
+      })
+    },
+  )
+}
+
+// Takes every key, except those that quit.
+fn ask_for_room() {
+  ui.canvas((edit frame) => frame.put(0, 0, "Needs {fewest_columns} by {fewest_rows}", Style {}))
+  ui.intercept_keys(event => event is not :key(:char('q'), :plain) | :key(:char('c'), :ctrl))
 }
 
 fn search_screen(edit state: App) {
@@ -107,6 +151,10 @@ table forgiveness_text(forgiveness: Forgiveness) -> Str {
   :plenty  => "Forgiving four slips anywhere"
 }
 
+fn list_name(state: App) -> Text {
+  if state.query() is none { "cues" } else { "matches" }
+}
+
 fn list_title(state: App) -> Text {
   cues = state.library.cues.size.with_noun("cue", "cues")
   if state.query() is none { return cues }
@@ -116,12 +164,14 @@ fn list_title(state: App) -> Text {
 
 fn cue_list(edit state: App) {
   columns = [ui.TableColumn { title: "Cue" }, ui.TableColumn { title: "Instruments" }]
-  state.select(ui.table_list("cues", columns, state.row_count(), state.selected, (row, column) => {
-    music = state.library.cues[row]
-    ui.label(
-      if column == 0 { music.title } else { music.parts.map(each => each.instrument).join(", ") }
-    )
-  }))
+  state.select(
+    ui.table_list(list_name(state), columns, state.row_count(), state.selected, (row, column) => {
+      music = state.library.cues[row]
+      ui.label(
+        if column == 0 { music.title } else { music.parts.map(each => each.instrument).join(", ") }
+      )
+    })
+  )
 }
 
 table Field  | title: Str   | width: ui.Length {
@@ -142,7 +192,7 @@ fn match_list(edit state: App) {
 
   columns = Field.all.map(field => ui.TableColumn { title: field.title, width: field.width })
   state.select(
-    ui.table_list("matches", columns, state.row_count(), state.selected, (row, column) => {
+    ui.table_list(list_name(state), columns, state.row_count(), state.selected, (row, column) => {
       match_cell(state, state.matches[row], Field.all[column])
     })
   )

@@ -378,6 +378,7 @@ test "a terminal of any size shows a row's title, bar and every slip, or else ju
 
 const page_down = "\x1b[6~"
 const wheel_down = "\x1b[<65;5;8M"
+const click = "\x1b[<0;5;9M\x1b[<0;5;9m"
 
 fn keys_of(choices: [u8]) -> Text {
   all_keys = [
@@ -395,6 +396,7 @@ fn keys_of(choices: [u8]) -> Text {
     down,
     page_down,
     wheel_down,
+    click,
   ]
   choices.first_items(12).map(choice => all_keys[choice % all_keys.size]).join("")
 }
@@ -413,4 +415,19 @@ test "enlarging the terminal brings the screen back as it was, whatever was pres
   enlarged = window.after("", (80, 24))
   expect enlarged.text() == frame.text()
   expect ui.highlighted_text(enlarged) == ui.highlighted_text(frame)
+}
+
+test "a list that was scrolled is in the same place when the terminal is enlarged" {
+  var window = Window { state: app_with_many_cues(60, 1) }
+  keys = each("{down}{page_down}{up}", "{down.repeat(40)}{up.repeat(5)}", wheel_down.repeat(9))
+  frame = window.after("{each("", "cd")}{keys}", (80, 24))
+  _ = window.after("", each((1, 1), (49, 40), (80, 11)))
+  expect window.after("", (80, 24)).text() == frame.text()
+}
+
+test "the chosen cue is in view when the terminal is enlarged to less than it was" {
+  var window = Window { state: app_with_many_cues(60, 1) }
+  _ = window.after("cd{down.repeat(40)}", (80, 24))
+  _ = window.after("", (80, 11))
+  expect ui.highlighted_text(window.after("", (80, 12))).contains("Z40 ")
 }
