@@ -431,3 +431,24 @@ test "the chosen cue is in view when the terminal is enlarged to less than it wa
   _ = window.after("", (80, 11))
   expect ui.highlighted_text(window.after("", (80, 12))).contains("Z40 ")
 }
+
+test "a long bar number leaves a narrow row room for its slips" {
+  bar = each(u32(999), 999_999, 1_000_000, 99_999_999, 4_294_967_295)
+  frame = frame_after("{right}{long_keys}", (each(50..56), 12), app_with_many_cues(40, bar))
+  row = ui.highlighted_text(frame)
+  expect row.count("×") == 4 and row.contains(" {bar} ")
+}
+
+// Returns the numbers above the chart.
+fn chart_bars(screen: Str) -> List<Int> {
+  row = screen.lines().first_where(line => line.starts_with("│ Bar")) else panic("there's no chart")
+  row.replace("│", " ")
+    .words()
+    .list()[1..]
+    .map(word => word.to_int() else panic("{word} isn't a bar"))
+}
+
+test "a long bar number isn't cut short by the next bar of the chart" {
+  state = app_of("Flute @9999: C4 | D4 | E4 | F4 | G4 | A4 | B4")
+  expect chart_bars(screen_after("cdefgab\r", (50, 12), state))[..3] == [9999, 10000, 10001]
+}
