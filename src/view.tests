@@ -452,3 +452,31 @@ test "a long bar number isn't cut short by the next bar of the chart" {
   state = app_of("Flute @9999: C4 | D4 | E4 | F4 | G4 | A4 | B4")
   expect chart_bars(screen_after("cdefgab\r", (50, 12), state))[..3] == [9999, 10000, 10001]
 }
+
+// How many bars a note is after the one before it.
+type Wait = Int where 0 <= it <= 5
+
+test "the chart has the cue's own number for each bar in view" (
+  first_bar: u32,
+  waits: List<Wait>,
+  width: Width,
+  scroll: u8,
+) {
+  // No two notes are the same, so the chart's row of names says which are in view.
+  var bars = Map<Text, Int>(), chords = List<Chord>(), bar = Int(first_bar)
+  for at, note in helpers.pitches("C4 D4 E4 F4 G4 A4 B4 C5 D5 E5 F5 G5") {
+    bar += waits.get(at) else 1
+    bars["{note}"] = bar
+    chords.push(Chord { bar, notes: [Written { pitch: note, is_tied: false }] })
+  }
+
+  library = Library.new([Cue { title: "Saga", file: "", parts: [Part.new("Flute", chords)] }])
+  keys = "{right}{each("def", "defgabcde")}\r{right.repeat(scroll % 8)}"
+  screen = screen_after(keys, (width, 24), App.new(library, []))
+  if screen.contains("No cue fits") { return }
+  names =
+    screen.lines().first_where(line => line.starts_with("│ Cue")) else panic("there's no chart")
+  var expected = names.words().filter_map(name => bars.get(name))
+  expected.dedup()
+  expect chart_bars(screen) == expected
+}
