@@ -54,6 +54,11 @@ fn lines_of(music: Cue) -> Lines {
   music.parts.map(each => Line.new(query.heights(each.notes.map(note => note.pitch)), each.phrases))
 }
 
+// Returns the highest bar number that any note has.
+pub fn Library.last_bar(self) -> Int {
+  @cues.flat_map(music => music.parts.filter_map(each => each.notes.last()?.bar)).max() else 0
+}
+
 pub fn Library.search(self, wanted: Query) -> List<Match> { search.rank(wanted, @lines) }
 
 pub fn Library.places(self, wanted: Query, cue: Size) -> List<Match> {

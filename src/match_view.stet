@@ -67,9 +67,10 @@ fn heading(place: Passage, width: Size) {
 
 fn scrolling_chart(edit state: App, found: Match, width: Size) {
   place = state.passage(found)
-  room = max((width - margin) / narrowest_slot, 1)
-  context = ((room - place.columns.size) / 2).clamp(0, context_notes)
   notes = state.library.cues[found.cue].parts[found.part].notes
+  needed = width_needed(chart.slots(place, notes, state.tapping, context_notes))
+  room = max((width - margin) / needed, 1)
+  context = ((room - place.columns.size) / 2).clamp(0, context_notes)
   slots = chart.slots(place, notes, state.tapping, context)
 
   window = chart.window(slots, room, state.scroll)
@@ -78,12 +79,18 @@ fn scrolling_chart(edit state: App, found: Match, width: Size) {
   ui.canvas((edit frame) => draw_chart(edit frame, slots, window))
 }
 
+// A slot needs room for a note's name, and for a bar line with its number.
+fn width_needed(slots: [Slot]) -> Int {
+  last = slots.filter_map(slot => slot.note).last() else panic("a passage has a note")
+  max(narrowest_slot, 1 + "{last.bar}".size)
+}
+
 // Draws the slots that are in the window. All of them decide the rows, so scrolling moves none.
 fn draw_chart(edit frame: Frame, slots: [Slot], window: Window) {
   shown = slots[window.first..window.end]
   rows = chart.rows(slots, max(frame.rows - rows_above - rows_below, 1))
   height = (rows.values().max() else panic("a passage has a note")) + 1
-  width = ((frame.columns - margin) / shown.size).clamp(narrowest_slot, widest_slot)
+  width = max(min((frame.columns - margin) / shown.size, widest_slot), width_needed(slots))
   top = max((frame.rows - rows_above - height - rows_below) / 2, 0)
   grid = Grid { rows, top, names_row: top + rows_above + height + 1, width }
 

@@ -19,11 +19,11 @@ const fewest_rows = 12
 
 // This runs again after every key, so change the state only inside a handler.
 pub fn show(edit state: App) {
-  with_room(list_name(state), () => {
+  with_room(list_name(state), columns => {
     if state.opened() is some(found) {
       match_view.show(edit state, found)
     } else {
-      search_screen(edit state)
+      search_screen(edit state, columns)
     }
   })
 
@@ -34,8 +34,8 @@ pub fn show(edit state: App) {
 type Bookmark { top_row: Size = 0, was_hidden: Bool = false }
 Bookmark is Bytes
 
-// Shows `screen` if the terminal is large enough. `list` is the name of any list that it has.
-fn with_room(list: Str, screen: fn()) {
+// Calls `screen` with the terminal's width, if it's large enough. `list` names the screen's list.
+fn with_room(list: Str, screen: fn(Size)) {
   ui.with_state(
     "room",
     "",
@@ -49,7 +49,7 @@ fn with_room(list: Str, screen: fn()) {
           return ask_for_room()
         }
 
-        screen()
+        screen(columns)
         if kept.was_hidden {
           ui.scroll_to(list, kept.top_row)
           kept.was_hidden = false
@@ -67,10 +67,10 @@ fn ask_for_room() {
   ui.intercept_keys(event => event is not :key(:char('q'), :plain) | :key(:char('c'), :ctrl))
 }
 
-fn search_screen(edit state: App) {
+fn search_screen(edit state: App, width: Size) {
   melody_panel(state)
   ui.panel(list_title(state), height: :fill, padding: (1, 0), () => {
-    if state.query() is none { cue_list(edit state) } else { match_list(edit state) }
+    if state.query() is none { cue_list(edit state) } else { match_list(edit state, width) }
     ui.row(() => {
       ui.label(forgiveness_text(state.forgiveness), width: :fill)
       ui.styled_text(marks.legend(), wraps: false)
@@ -183,14 +183,28 @@ table Field  | title: Str   | width: ui.Length {
   key        | "Key"        | :fixed(16)
 }
 
-fn match_list(edit state: App) {
+// The marks have a share of what the other columns leave. Beside a bar number, it takes a screen
+// that's this much wider for that share to hold every slip.
+const width_beside_bar = 44
+
+fn width_of(field: Field, state: App, screen_width: Size) -> ui.Length {
+  is_crowded =
+    field is :notes and "{state.library.last_bar()}".size > screen_width - width_beside_bar
+  if is_crowded { :fixed(query.most_slips) } else { field.width }
+}
+
+fn match_list(edit state: App, width: Size) {
   if state.matches.is_empty() {
     advice = if state.forgiveness is :plenty { "" } else { ", or press → to forgive more" }
     ui.text("No cue fits. Take a note back{advice}.")
     return ui.spacer()
   }
 
-  columns = Field.all.map(field => ui.TableColumn { title: field.title, width: field.width })
+  columns = Field.all.map(field => ui.TableColumn {
+    title: field.title,
+    width: width_of(field, state, width),
+  })
+
   state.select(
     ui.table_list(list_name(state), columns, state.row_count(), state.selected, (row, column) => {
       match_cell(state, state.matches[row], Field.all[column])
