@@ -1,6 +1,6 @@
 // Works out where the notes of both melodies go when they're drawn together.
 import ./alignment { Mark }
-import ./part { Note }
+import ./part { Note, Part }
 import ./passage { Passage }
 import ./query { Direction }
 import ./tapping { Tapping }
@@ -18,14 +18,24 @@ pub fn level_of(note: Note) -> Level { 2 * Int(note.pitch.number()) }
 
 // The taps are moved to the passage's key. There are up to `context` more notes at each end, which
 // may be from another phrase.
-pub fn slots(place: Passage, notes: [Note], tapped: Tapping, context: Size) -> List<Slot> {
+pub fn slots(place: Passage, played: Part, tapped: Tapping, context: Size) -> List<Slot> {
   claim result.filter_map(slot => slot.mark) == place.columns.map(column => column.mark)
 
+  // A tap that fits is on its note in the cue.
+  claim if place.is_true_to(played, tapped) {
+    every slot in result { slot.is_on_its_note() }
+  }
+
+  notes = played.notes
   labels = tapped.labels()
   var end = place.phrase.start + place.columns[0].note, level = 0
   var laid = notes[..end].last_items(context).map(note => Slot { note })
   for at, column in place.columns {
     invariant laid.filter_map(slot => slot.mark) == place.columns[..at].map(each => each.mark)
+    invariant if place.is_true_to(played, tapped) {
+      (at == place.columns.size or end == place.phrase.start + place.columns[at].note)
+        and every slot in laid { slot.is_on_its_note() }
+    }
 
     var slot = Slot { mark: column.mark }
     if column.mark.notes > 0 { slot.note = notes[end] }
@@ -44,6 +54,10 @@ pub fn slots(place: Passage, notes: [Note], tapped: Tapping, context: Size) -> L
   }
 
   laid + notes[end..].first_items(context).map(note => Slot { note })
+}
+
+spec fn Slot.is_on_its_note(self) -> Bool {
+  @mark != :fits or (@note is some(note) and @tap is some(tap) and tap.level == level_of(note))
 }
 
 table nudge(direction: Direction) -> Int {

@@ -67,11 +67,11 @@ fn heading(place: Passage, width: Size) {
 
 fn scrolling_chart(edit state: App, found: Match, width: Size) {
   place = state.passage(found)
-  notes = state.library.cues[found.cue].parts[found.part].notes
-  needed = width_needed(chart.slots(place, notes, state.tapping, context_notes))
+  played = state.library.cues[found.cue].parts[found.part]
+  needed = width_needed(chart.slots(place, played, state.tapping, context_notes))
   room = max((width - margin) / needed, 1)
   context = ((room - place.columns.size) / 2).clamp(0, context_notes)
-  slots = chart.slots(place, notes, state.tapping, context)
+  slots = chart.slots(place, played, state.tapping, context)
 
   window = chart.window(slots, room, state.scroll)
   if window.first > 0 and ui.is_pressed(:left) { state.scroll = window.first - 1 }

@@ -480,3 +480,10 @@ test "the chart has the cue's own number for each bar in view" (
   expected.dedup()
   expect chart_bars(screen) == expected
 }
+
+test "a tap that fits is drawn on the cue's own note, however many octaves away that is" {
+  names = each("G2 A2 B2 C3 D3", "G5 A5 B5 C6 D6", "C0 D0 E0 F0 G0")
+  screen = screen_after("cdefg{each("", "\t")}\r", (80, 30), app_of("Cello: {names}"))
+  expect screen.lines().filter(line => line.contains("━●━")).map(line => line[4..6])
+    == names.words().list().reversed()
+}
