@@ -24,6 +24,9 @@ pub type App {
   // How many of the opened match's notes have been scrolled off to the left. It's none until
   // the composer scrolls.
   pub scroll: Size? = none,
+  // The list's first row in view, to go back to once it's no longer hidden.
+  pub top_row: Size = 0,
+  pub was_hidden: Bool = false,
 }
   // The list is the ranking of what's tapped now.
   claim if query_for(@tapping, @forgiveness) is some(wanted) {

@@ -1,5 +1,4 @@
 // The main screen, and what each key does there.
-import bytes { Bytes }
 import extra/term_ui as ui
 import extra/tui { Style }
 import ./app { App }
@@ -17,48 +16,22 @@ const dim = Style { dim: true }
 const fewest_columns = 50
 const fewest_rows = 12
 
-// This runs again after every key, so change the state only inside a handler.
+// This runs again after every key, so act on the state only inside a handler.
 pub fn show(edit state: App) {
-  with_room(list_name(state), columns => {
-    if state.opened() is some(found) {
+  ui.with_size((columns, rows) => {
+    is_too_small = columns < fewest_columns or rows < fewest_rows
+    if is_too_small {
+      ask_for_room()
+    } else if state.opened() is some(found) {
       match_view.show(edit state, found)
     } else {
       search_screen(edit state, columns)
     }
+
+    state.was_hidden = is_too_small
   })
 
   if ui.is_pressed(:char('q')) { ui.quit() }
-}
-
-// A list that isn't drawn forgets how far it was scrolled, so that's kept here.
-type Bookmark { top_row: Size = 0, was_hidden: Bool = false }
-Bookmark is Bytes
-
-// Calls `screen` with the terminal's width, if it's large enough. `list` names the screen's list.
-fn with_room(list: Str, screen: fn(Size)) {
-  ui.with_state(
-    "room",
-    "",
-    Bookmark {},
-    bytes.try_decode<Bookmark>,
-    bytes.encode_to<Bookmark>,
-    (edit kept) => {
-      ui.with_size((columns, rows) => {
-        if columns < fewest_columns or rows < fewest_rows {
-          kept.was_hidden = true
-          return ask_for_room()
-        }
-
-        screen(columns)
-        if kept.was_hidden {
-          ui.scroll_to(list, kept.top_row)
-          kept.was_hidden = false
-        } else {
-          kept.top_row = ui.visible_items(list).0
-        }
-      })
-    },
-  )
 }
 
 // Takes every key, except those that quit.
@@ -151,10 +124,6 @@ table forgiveness_text(forgiveness: Forgiveness) -> Str {
   :plenty  => "Forgiving four slips anywhere"
 }
 
-fn list_name(state: App) -> Text {
-  if state.query() is none { "cues" } else { "matches" }
-}
-
 fn list_title(state: App) -> Text {
   cues = state.library.cues.size.with_noun("cue", "cues")
   if state.query() is none { return cues }
@@ -164,14 +133,23 @@ fn list_title(state: App) -> Text {
 
 fn cue_list(edit state: App) {
   columns = [ui.TableColumn { title: "Cue" }, ui.TableColumn { title: "Instruments" }]
-  state.select(
-    ui.table_list(list_name(state), columns, state.row_count(), state.selected, (row, column) => {
-      music = state.library.cues[row]
-      ui.label(
-        if column == 0 { music.title } else { music.parts.map(each => each.instrument).join(", ") }
-      )
-    })
-  )
+  state.select(ui.table_list("cues", columns, state.row_count(), state.selected, (row, column) => {
+    music = state.library.cues[row]
+    ui.label(
+      if column == 0 { music.title } else { music.parts.map(each => each.instrument).join(", ") }
+    )
+  }))
+
+  keep_place(edit state, "cues")
+}
+
+// A list forgets how far it was scrolled while the terminal is too small to draw it.
+fn keep_place(edit state: App, list: Str) {
+  if state.was_hidden {
+    ui.scroll_to(list, state.top_row)
+  } else {
+    state.top_row = ui.visible_items(list).0
+  }
 }
 
 table Field  | title: Str   | width: ui.Length {
@@ -206,10 +184,12 @@ fn match_list(edit state: App, width: Size) {
   })
 
   state.select(
-    ui.table_list(list_name(state), columns, state.row_count(), state.selected, (row, column) => {
+    ui.table_list("matches", columns, state.row_count(), state.selected, (row, column) => {
       match_cell(state, state.matches[row], Field.all[column])
     })
   )
+
+  keep_place(edit state, "matches")
 }
 
 fn match_cell(state: App, found: Match, field: Field) {
