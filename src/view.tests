@@ -487,3 +487,8 @@ test "a tap that fits is drawn on the cue's own note, however many octaves away 
   expect screen.lines().filter(line => line.contains("━●━")).map(line => line[4..6])
     == names.words().list().reversed()
 }
+
+test "the chart has no number for a bar in which no note is struck" {
+  state = app_of("Flute: C4 D4 E4~ | E4 | F4 G4")
+  expect chart_bars(screen_after("cdefg\r", state: state)) == [1, 3]
+}
