@@ -492,3 +492,18 @@ test "the chart has no number for a bar in which no note is struck" {
   state = app_of("Flute: C4 D4 E4~ | E4 | F4 G4")
   expect chart_bars(screen_after("cdefg\r", state: state)) == [1, 3]
 }
+
+fn app_of_files(files: [(Str, Str)]) -> App {
+  App.new(Library.new(files.map(((name, notes)) => cue.parse(notes, name))), [])
+}
+
+test "an opened match names its own file, when an earlier cue isn't listed" {
+  state = app_of_files([("a.notes", "Flute: C4 C4"), ("b.notes", "Flute: C4 D4 E4 F4 G4")])
+  expect screen_after("{left}cdefg\r", state: state).contains("exact b.notes │")
+}
+
+test "each opened match names its own file, when they're ranked out of the titles' order" {
+  state = app_of_files([("a.notes", "Flute: C4 D4 E4 F4 A4"), ("b.notes", "Flute: C4 D4 E4 F4 G4")])
+  expect screen_after("cdefg\r", state: state).contains("exact b.notes │")
+  expect screen_after("cdefg\r{down}", state: state).contains("1 wrong a.notes │")
+}
