@@ -16,7 +16,8 @@ fn wait_for(terminal: net.Conn, edit screen: tui.Pane, text: Str) {
   }
 }
 
-// Every part wanders over the white keys, and one of them then quotes the theme.
+// Every part wanders over the white keys, and one of them then quotes the theme. Half of the cues
+// are in short phrases.
 fn write_library() {
   var rng = random.new(1)
   io.make_folders("cues")
@@ -24,7 +25,8 @@ fn write_library() {
     var text = ""
     for part in 0..8 {
       text.add("Part {part}:")
-      for _ in 0..125 {
+      for bar in 0..125 {
+        if cue % 2 == 0 and bar % 2 == 0 { text.add(" r | r | r |") }
         for _ in 0..4 {
           text.add(" {Char("CDEFGAB"[rng.below(7)])}{4 + rng.below(2)}")
         }
