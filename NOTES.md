@@ -41,6 +41,8 @@ None.
 - A match that's wider than the screen opens scrolled toward its last slip, but never past its first.
   The marks of any slips that are out of view are beside "◀ 4 more" or "4 more ▶".
 - While the terminal is too small, only q and Ctrl-C work, and not the mouse or Ctrl-Z.
+- A long bar number is never cut short. It widens the chart's columns, and in a narrow list it takes
+  room from the title and the instrument sooner than from the slips.
 - The list names a change of key without its whole octaves, and an opened match has them if
   there's room. There, an instrument's name is cut short sooner than the bars or the key.
 - Switching to ups and downs starts from the shape of the pitches as they are now. But once an up or
