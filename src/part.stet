@@ -28,12 +28,10 @@ pub fn Part.new(instrument: Str, chords: [Chord]) -> Part {
   // No phrase reaches across three silent bars, and nothing else ends one.
   claim every phrase in result.phrases { is_phrase(chords, result.notes, phrase) }
 
-  proof bars_advance(chords)
   notes = melody_of(chords)
   var phrases = List<Span>()
   for at, note in notes {
     invariant span.divides(phrases, at)
-    invariant every phrase in phrases { is_phrase(chords, notes, phrase) }
 
     if at == 0 or has_long_rest(chords, notes[at - 1].chord, note.chord) {
       phrases.push(Span { start: at, end: at + 1 })
@@ -53,22 +51,13 @@ fn has_long_rest(chords: [Chord], from: Size, to: Size) -> Bool {
 
   var last_heard = chords[from].bar
   for at in from + 1..to + 1 {
-    invariant any earlier in from..at {
-      chords[earlier].bar == last_heard and not chords[earlier].notes.is_empty()
-    }
-
     invariant every earlier in 0..at {
       chords[earlier].notes.is_empty() or chords[earlier].bar <= last_heard
     }
 
-    invariant not falls_silent(chords, chords[from].bar, last_heard)
-
     chord = chords[at]
     if chord.notes.is_empty() { continue }
-    if chord.bar - last_heard > long_rest {
-      prove is_silent(chords, last_heard + 1, last_heard + 3)
-      return true
-    }
+    if chord.bar - last_heard > long_rest { return true }
 
     last_heard = chord.bar
   }
@@ -98,11 +87,6 @@ spec fn is_in_order(chords: [Chord]) -> Bool {
   every later in 0..chords.size {
     every earlier in 0..later { chords[earlier].bar <= chords[later].bar }
   }
-}
-
-proof fn bars_advance(chords: [Chord]) {
-  require every at in 1..chords.size { chords[at - 1].bar <= chords[at].bar }
-  claim is_in_order(chords)
 }
 
 // Returns the top note of each chord, unless it's only held over from the chord before.

@@ -43,8 +43,6 @@ pub fn describe(found: Fit, played: Part, phrase: Span, tapped: Tapping) -> Pass
     }
   }
 
-  prove columns.has(first) and columns.has(last)
-
   anchor = found.anchors[0]
   heard = notes[anchor.note].pitch
   Passage {

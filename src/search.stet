@@ -123,13 +123,9 @@ fn best_in_cue(query: Query, cue: Size, lines: Lines) -> Match? {
   var best: Match? = none
   for part, line in lines {
     invariant if best is some(found) { found.cue == cue and is_match(query, lines, found) }
-    invariant every earlier in 0..part {
-      every phrase in lines[earlier].phrases { is_no_worse(query, lines[earlier], phrase, best) }
-    }
 
     hopes = fit.hopes(query, line.heights, line.phrases)
     for at, phrase in line.phrases {
-      invariant if best is some(found) { found.cue == cue and is_match(query, lines, found) }
       invariant every earlier in 0..part {
         every each in lines[earlier].phrases { is_no_worse(query, lines[earlier], each, best) }
       }
@@ -181,13 +177,6 @@ pub fn places(query: Query, cue: Size, lines: Lines) -> List<Match> {
     }
 
     for at, phrase in line.phrases {
-      invariant every found in matches { found.cue == cue and is_match(query, lines, found) }
-      invariant every earlier in 0..part {
-        every each in lines[earlier].phrases {
-          has_every_passage(query, lines[earlier], earlier, each, matches)
-        }
-      }
-
       invariant every earlier in 0..at {
         has_every_passage(query, line, part, line.phrases[earlier], matches)
       }
