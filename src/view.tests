@@ -278,7 +278,8 @@ test "no keys make it panic, on a screen of any size" (choices: List<u8>, column
   all_keys =
     "abcdefg#-',udsnp\t\r\r".chars.map(char => "{char}") + [up, down, left, right, backspace]
   keys = choices.first_items(30).map(choice => all_keys[choice % all_keys.size]).join("")
-  expect frame_after("{keys}\r", (columns, rows % 40)).columns == columns
+  (width, height) = each((Int(columns), rows % 40), (Int(columns) + 50, rows % 40 + 12))
+  expect frame_after("{keys}\r", (width, height)).columns == width
 }
 
 // Its one cue has this note list.
