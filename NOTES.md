@@ -8,20 +8,25 @@ None.
 2. Exact matches always come before approximate ones.
 3. Whenever a match is on the screen, each of its slips is marked, and a note that isn't marked
    really fits.
-4. A match never jumps between instruments.
-5. A tied note is never counted twice.
+4. A match never jumps between instruments, and so never between MIDI tracks or channels.
+5. A tied or held note is never counted twice.
 6. A quote that lies within one phrase, with no more slips than are forgiven, is never left out.
 7. Tapping one more note never adds a cue to the list.
 8. No passage reaches across three silent bars, even with a wrong note or an ornament.
-9. Every bar number on either screen is the one that a musician would count in the note list.
+9. Every bar number on either screen is the one that a musician would count in the note list,
+   or from the MIDI file's time signatures.
+10. The same music gives the same matches, marks and bars, whatever its MIDI file's ticks per quarter
+    note, and whatever the order of the notes that start at one tick.
+11. No file, however damaged, crashes or hangs the program, or keeps other cues from loading.
 
 ## Other rules
-- A note list is a text file in README.md's format. MIDI and MusicXML aren't read.
+- A file that ends in `.mid` or `.midi`, in any case, is read as MIDI, by README.md's rules. Any other
+  that's named on the command line is a note list, in README.md's format. MusicXML isn't read.
 - "A few" slips are paced as README.md says. If the allowance simply grew with the melody's length,
   a new note could bring a cue back.
 - The change of key is the interval from the tapped melody to the passage. Ups and downs have no
   key, so they show the note that the passage starts on.
-- Only a chord's top note is searched.
+- Only a chord's top note is searched, and in MIDI not even that if it's under a held note.
 - The list has one row for each cue. Cues with as many slips are in order of title, ignoring case.
   Accented letters come after z. Runs of the digits 0 to 9 are compared by their value, and "Cue 02"
   comes just before "Cue 2".
@@ -55,3 +60,14 @@ None.
 - In a folder, hidden files and folders are passed over, and links to folders aren't followed. A link
   to a file outside the folder is reported as a file that can't be read.
 - A file is one cue, however many names or links lead to it. A copy is another cue.
+- If a MIDI chord's top note is doubled by one that's just as long, the earlier is the melody. A
+  melody note's bar is counted from its own start, and not from its chord's.
+- A MIDI note of no length is still a note. It's under a higher one only if that ends after it starts.
+- If several bar lines are less than a 32nd note away, a note starts on the last and ends on the first.
+- Zero bytes around a track's name are trimmed like spaces. " (2)" is added after the channel, and
+  even if another track is really named "Horn (2)".
+- Flaws that lose no music aren't damage: running status that carries on over a text or system event,
+  a whole track with no end marker, several tracks in format 0, and padding after a track's end
+  marker or the last chunk. Padding is spaces and control characters, such as zeros.
+- More tracks than the header counts, events after a track's end marker, and a time signature with no
+  beats are damage.
