@@ -15,6 +15,9 @@ pub data Chord { bar: Int, notes: List<Written> }
 // A note of the melody. `chord` is the position of the chord in which it's struck.
 pub data Note { pitch: Pitch, bar: Int, chord: Size }
 
+// The bars that a note or a chord sounds in.
+pub data Sound { first_bar: Int, last_bar: Int }
+
 pub type Part {
   pub readonly instrument: Text,
   pub readonly notes: List<Note>,
@@ -28,12 +31,28 @@ pub fn Part.new(instrument: Str, chords: [Chord]) -> Part {
   // No phrase reaches across three silent bars, and nothing else ends one.
   claim every phrase in result.phrases { is_phrase(chords, result.notes, phrase) }
 
-  notes = melody_of(chords)
-  var phrases = List<Span>()
+  sounds = chords.filter_map(chord => {
+    if chord.notes.is_empty() { none } else { Sound { first_bar: chord.bar, last_bar: chord.bar } }
+  })
+
+  Part.phrased(instrument, melody_of(chords), sounds)
+}
+
+// Divides a melody into phrases. `sounds` has all that the instrument plays, melody or not, in
+// order of their first bars.
+pub fn Part.phrased(instrument: Str, take notes: List<Note>, sounds: [Sound]) -> Part {
+  var phrases = List<Span>(), next = 0, last_heard = notes.first()?.bar else 0
   for at, note in notes {
     invariant span.divides(phrases, at)
 
-    if at == 0 or has_long_rest(chords, notes[at - 1].chord, note.chord) {
+    var has_rested = at == 0
+    while next < sounds.size and sounds[next].first_bar <= note.bar {
+      if sounds[next].first_bar - last_heard > long_rest { has_rested = true }
+      last_heard = max(last_heard, sounds[next].last_bar)
+      next += 1
+    }
+
+    if has_rested {
       phrases.push(Span { start: at, end: at + 1 })
     } else {
       phrases[phrases.size - 1].end += 1
@@ -41,28 +60,6 @@ pub fn Part.new(instrument: Str, chords: [Chord]) -> Part {
   }
 
   Part { instrument, notes, phrases }
-}
-
-// A bar isn't silent if any chord sounds in it, even one that adds no note to the melody.
-fn has_long_rest(chords: [Chord], from: Size, to: Size) -> Bool {
-  proved require is_in_order(chords) and from < to < chords.size
-  proved require not chords[from].notes.is_empty() and not chords[to].notes.is_empty()
-  claim result == falls_silent(chords, chords[from].bar, chords[to].bar)
-
-  var last_heard = chords[from].bar
-  for at in from + 1..to + 1 {
-    invariant every earlier in 0..at {
-      chords[earlier].notes.is_empty() or chords[earlier].bar <= last_heard
-    }
-
-    chord = chords[at]
-    if chord.notes.is_empty() { continue }
-    if chord.bar - last_heard > long_rest { return true }
-
-    last_heard = chord.bar
-  }
-
-  false
 }
 
 spec fn is_phrase(chords: [Chord], notes: [Note], phrase: Span) -> Bool {
@@ -80,12 +77,6 @@ spec fn falls_silent(chords: [Chord], from: Int, to: Int) -> Bool {
 spec fn is_silent(chords: [Chord], first_bar: Int, last_bar: Int) -> Bool {
   every chord in chords {
     chord.notes.is_empty() or not (first_bar <= chord.bar <= last_bar)
-  }
-}
-
-spec fn is_in_order(chords: [Chord]) -> Bool {
-  every later in 0..chords.size {
-    every earlier in 0..later { chords[earlier].bar <= chords[later].bar }
   }
 }
 
