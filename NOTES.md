@@ -67,7 +67,7 @@ None.
 - Zero bytes around a track's name are trimmed like spaces. " (2)" is added after the channel, and
   even if another track is really named "Horn (2)".
 - Flaws that lose no music aren't damage: running status that carries on over a text or system event,
-  a whole track with no end marker, several tracks in format 0, and padding after a track's end
-  marker or the last chunk. Padding is spaces and control characters, such as zeros.
-- More tracks than the header counts, events after a track's end marker, and a time signature with no
-  beats are damage.
+  several tracks in format 0, and padding after a track's end marker or the last chunk. Padding is
+  spaces and control characters, such as zeros.
+- More tracks than the header counts, a track with no end marker or with events after it, and a time
+  signature with no beats are damage.
