@@ -1,0 +1,52 @@
+// Counts the bars of a MIDI file.
+import ./midi { Signature, Tick, TicksPerQuarter }
+import ./part { Sound }
+
+// A bar line can fall between two ticks, so time is counted here in steps. Any beat is a whole
+// number of them, and so is a 32nd note.
+const steps_per_tick = 256
+
+// A run of bars with one signature. Its start and its bars' length are in steps.
+data Stretch { start: Int, first_bar: Int, bar_length: Int }
+
+// The stretches are in order, and of several that start together, all but the last are empty.
+pub type Meter { pub readonly ticks_per_quarter: TicksPerQuarter, stretches: List<Stretch> }
+
+pub fn Meter.new(ticks_per_quarter: TicksPerQuarter, signatures: [Signature]) -> Meter {
+  whole_note = 4 * ticks_per_quarter * steps_per_tick
+  var stretches: List<Stretch> = [Stretch { start: 0, first_bar: 1, bar_length: whole_note }]
+  for signature in signatures.sorted_by(each => each.tick) {
+    before = stretches[stretches.size - 1]
+    start = signature.tick * steps_per_tick
+    stretches.push(Stretch {
+      start,
+      first_bar: before.first_bar + (start - before.start).ceil_div(before.bar_length),
+      bar_length: signature.beats * (whole_note >> signature.halvings),
+    })
+  }
+
+  Meter { ticks_per_quarter, stretches }
+}
+
+// A note that starts less than a 32nd note before a bar line starts on it.
+pub fn Meter.first_bar(self, start: Tick) -> Int {
+  @bar_at(start * steps_per_tick + @thirty_second() - 1)
+}
+
+// A note that ends less than a 32nd note after a bar line ends on it, but it always sounds in the
+// bar where it starts.
+pub fn Meter.sound(self, start: Tick, end: Tick) -> Sound {
+  first_bar = @first_bar(start)
+  last_step = end * steps_per_tick - @thirty_second()
+  Sound {
+    first_bar,
+    last_bar: if last_step < 0 { first_bar } else { max(first_bar, @bar_at(last_step)) },
+  }
+}
+
+fn Meter.thirty_second(self) -> Int { @ticks_per_quarter * steps_per_tick / 8 }
+
+fn Meter.bar_at(self, step: Int) -> Int {
+  stretch = @stretches[@stretches.partition_point(each => each.start <= step) - 1]
+  stretch.first_bar + (step - stretch.start) / stretch.bar_length
+}
