@@ -1,6 +1,7 @@
 // Reads the notes, the names and the time signatures in a Standard MIDI File.
 import cursor { Cursor }
 import unicode
+import ./pitch { Playable }
 
 pub table Problem | message: Str {
   not_midi        | "it isn't a MIDI file"
@@ -15,13 +16,10 @@ pub type Tick = Int where 0 <= it <= 1 << 48
 
 pub type TicksPerQuarter = Int where 1 <= it <= 0x7fff
 
-// From A0 up. Lower numbers are a sampler's switches.
-pub type Number = Int where 21 <= it <= 127
-
 const drum_channel = 10
 
 // A note as it was played. Channels are counted from 1.
-pub data Played { channel: Int, number: Number, start: Tick, end: Tick }
+pub data Played { channel: Int, number: Playable, start: Tick, end: Tick }
 
 // The name is empty if the track has none. The notes are in no particular order.
 pub data Track { name: Text, notes: List<Played> }
@@ -94,7 +92,7 @@ fn read_track(body: [u8], edit signatures: List<Signature>) -> Track {
   Track { name: name else "", notes: keyboard.finish(tick) }
 }
 
-data Key { channel: Int, number: Number }
+data Key { channel: Int, number: Playable }
 
 type Event = strike(Key) | release(Key) | name([u8]) | signature(Beats, Halvings) | end | other
 
@@ -116,7 +114,7 @@ fn read_event(edit input: Cursor, edit running: u8?) -> Event {
   }
 }
 
-// Drums and a sampler's switches are passed over like any other event.
+// Drums are passed over like any other event, and so are a sampler's switches, which are below A0.
 fn read_message(edit input: Cursor, status: u8) -> Event {
   kind = status >> 4
   values = input.bytes(if kind is 0xc | 0xd { 1 } else { 2 })
@@ -124,7 +122,7 @@ fn read_message(edit input: Cursor, status: u8) -> Event {
 
   channel = Int(status & 0xf) + 1
   if kind is not 0x8 | 0x9 or channel == drum_channel { return :other }
-  key = Key { channel, number: Number.of(values[0]) else return :other }
+  key = Key { channel, number: Playable.of(values[0]) else return :other }
   if kind == 0x9 and values[1] > 0 { :strike(key) } else { :release(key) }
 }
 

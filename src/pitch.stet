@@ -47,6 +47,31 @@ pub fn parse(text: Str) -> Pitch? {
   Pitch { letter, accidental, octave }
 }
 
+// The numbers that MIDI has for notes, from A0 up.
+pub type Playable = Int where 21 <= it <= 127
+
+const spellings: [(Letter, Accidental); 12] = [
+  (:c, :natural),
+  (:c, :sharp),
+  (:d, :natural),
+  (:e, :flat),
+  (:e, :natural),
+  (:f, :natural),
+  (:f, :sharp),
+  (:g, :natural),
+  (:a, :flat),
+  (:a, :natural),
+  (:b, :flat),
+  (:b, :natural),
+]
+
+pub fn spell(number: Playable) -> Pitch {
+  claim result.number() == number
+
+  (letter, accidental) = spellings[number % 12]
+  Pitch { letter, accidental, octave: number / 12 - 1 }
+}
+
 // Returns the natural with this letter that's closest on the staff, which is at most a fourth away.
 pub fn Pitch.nearest(self, letter: Letter) -> Pitch {
   steps = Int(letter) - Int(@letter)

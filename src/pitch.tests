@@ -23,3 +23,9 @@ test "a pitch isn't moved out of range" {
   expect named("F4").altered(1) == named("F#4") and named("F##4").altered(1) is none
   expect named("F4").octaves_up(-1) == named("F3") and named("F9").octaves_up(1) is none
 }
+
+test "a MIDI number is spelled with C#, Eb, F#, Ab and Bb" {
+  expect List.filled_by(12, step => "{spell(60 + step)}").join(" ")
+    == "C4 C#4 D4 Eb4 E4 F4 F#4 G4 Ab4 A4 Bb4 B4"
+  expect "{spell(21)} {spell(127)}" == "A0 G9"
+}
