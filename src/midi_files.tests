@@ -1,4 +1,5 @@
 // Writes MIDI files for tests.
+import ./helpers
 
 // An event's bytes, from its status on.
 pub data Event { tick: Int, bytes: List<u8> }
@@ -58,4 +59,23 @@ pub fn header(format: Int, track_count: Int, division: Int) -> List<u8> {
 
 pub fn file(tracks: [List<u8>], division: Int = 480, format: Int = 1) -> List<u8> {
   header(format, tracks.size, division) + tracks.flat_map(each => each)
+}
+
+// Notes that follow each other.
+pub fn run(names: Str, from: Int = 0, length: Int = 480, channel: Int = 1) -> List<Event> {
+  var events = List<Event>()
+  for at, each in helpers.pitches(names) {
+    events.append(note(each.number(), from + at * length, from + (at + 1) * length, channel))
+  }
+
+  events
+}
+
+pub const scale = "C4 D4 E4 F4 G4"
+
+// A flute that quotes the scale up a tone, in bars 2 and 3.
+pub fn chase(division: Int = 480, name: List<Event> = named("Flute")) -> List<u8> {
+  tempo = track([meta(0, 0x51, [7, 0xa1, 0x20])])
+  flute = track(name + run("G4 G4 G4 G4 D4 E4 F#4 G4 A4", length: division), is_compact: true)
+  file([tempo, flute], division)
 }

@@ -1,0 +1,37 @@
+// Makes a cue of a MIDI file. README.md gives the rules.
+import unicode
+import ./cue { Cue }
+import ./meter { Meter }
+import ./midi
+import ./part { Part }
+import ./performance
+
+// Returns none unless the file is named as MIDI.
+pub fn title_of(file: Str) -> Str? {
+  (title, some(ending)) = cue.file_name(file).cut_last('.') else return none
+  if ending.equals_no_case_ascii("mid") or ending.equals_no_case_ascii("midi") {
+    title
+  } else {
+    none
+  }
+}
+
+// In each track, each channel with notes is an instrument.
+pub fn parse(bytes: [u8], title: Str, file: Str) -> Cue {
+  music = midi.read(bytes)
+  bars = Meter.new(music.ticks_per_quarter, music.signatures)
+  var parts = List<Part>(), name_counts = Map<Text, Int>()
+  for index, track in music.tracks {
+    track_name = if track.name.is_empty() { "Track {index + 1}" } else { track.name }
+    channels = track.notes.group_by(note => note.channel)
+    for channel in channels.keys().sorted() {
+      name = if channels.size > 1 { "{track_name} ch {channel}" } else { track_name }
+      edit count = name_counts.get_or_insert(unicode.name_key(name), 0)
+      count += 1
+      instrument = if count > 1 { "{name} ({count})" } else { name }
+      parts.push(performance.part_of(instrument, channels[channel], bars))
+    }
+  }
+
+  Cue { title, file, parts }
+}
