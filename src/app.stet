@@ -11,7 +11,7 @@ import ./tapping { Tap, Tapping }
 // The state is copied for every key, so what's large is Frozen.
 pub type App {
   pub readonly library: Frozen<Library>,
-  // Why some note lists aren't in the library.
+  // Why some files aren't in the library.
   pub readonly problems: List<Text>,
   pub readonly tapping: Tapping = Tapping.new(),
   pub readonly forgiveness: Forgiveness = :a_few,

@@ -1,13 +1,17 @@
-// Reads the note lists that the command line names.
+// Reads the note lists and the MIDI files that the command line names.
 import io
 import ./cue { Cue }
+import ./midi_cue
+
+type Format = note_list | midi
 
 // One bad file shouldn't hide hundreds of good ones, so it's left out and listed in `problems`.
 pub type Loading {
   pub readonly cues: List<Cue> = [],
   pub readonly problems: List<Text> = [],
-  // The device and the inode of each file so far, since one file can have many names.
-  seen: Set<(Int, Int)> = Set(),
+  // The device and the inode of each file so far, since one file can have many names. A name
+  // with the wrong ending mustn't keep a file from being read in its real format.
+  seen: Set<(Int, Int, Format)> = Set(),
 }
   // Every cue has something to search.
   claim every music in @cues {
@@ -16,7 +20,7 @@ pub type Loading {
 
 pub fn Loading.new() -> Loading { Loading {} }
 
-// Adds a file, or the note lists in a folder and below it, apart from hidden ones.
+// Adds a file, or the cues in a folder and below it, apart from hidden ones.
 pub fn Loading.add(edit self, path: Path) {
   stat = io.stat(path) catch e { return @report(e) }
   if stat?.kind != :folder { return @add_file(path) }
@@ -26,27 +30,51 @@ pub fn Loading.add(edit self, path: Path) {
   }
 
   for entry in entries {
-    is_note_list = entry.name.ends_with(cue.extension) and entry.stat.kind is :file | :link
-    if is_note_list and not is_hidden(entry.name) { @add_file(entry.path) }
+    is_cue = entry.name.ends_with(cue.extension) or midi_cue.title_of(entry.name) is not none
+    if is_cue and entry.stat.kind is :file | :link and not is_hidden(entry.name) {
+      @add_file(entry.path)
+    }
   }
 }
 
 fn Loading.add_file(edit self, path: Path) {
-  // A file counts as seen only once it's been read, since another of its names may be allowed.
-  text = io.read_text(path) catch e { return @report(e) }
-  stat = io.stat(path) catch e { return @report(e) }
-  if stat is some(found) {
-    if @seen.has((found.device, found.inode)) { return }
-    @seen.add((found.device, found.inode))
-  }
-
   file = path.display()
+  if midi_cue.title_of(file) is some(title) {
+    @add_midi(path, file, title) catch e { @report(e) }
+  } else {
+    @add_note_list(path, file) catch e { @report(e) }
+  }
+}
+
+fn Loading.add_note_list(edit self, path: Path, file: Str) {
+  text = io.read_text(path)
+  if not @is_first_reading(path, :note_list) { return }
   music = cue.parse(text, file) catch e {
     return @problems.push("{file}:{e.line_number}: {e.problem.message()}")
   }
 
+  @add_cue(music, if_silent: "it has no notes")
+}
+
+fn Loading.add_midi(edit self, path: Path, file: Str, title: Str) {
+  bytes = io.read(path)
+  if not @is_first_reading(path, :midi) { return }
+  music = midi_cue.parse(bytes, title, file) catch e {
+    return @problems.push("{file}: {e.message}")
+  }
+
+  @add_cue(music, if_silent: "it has no notes, apart from any drums or notes below A0")
+}
+
+// A file counts as seen only once it's been read, since another of its names may be allowed.
+fn Loading.is_first_reading(edit self, path: Path, format: Format) -> Bool {
+  stat = io.stat(path) else return true
+  @seen.add((stat.device, stat.inode, format))
+}
+
+fn Loading.add_cue(edit self, take music: Cue, if_silent: Str) {
   if music.parts.all(played => played.notes.is_empty()) {
-    return @problems.push("{file}: it has no notes")
+    return @problems.push("{music.file}: {if_silent}")
   }
 
   @cues.push(music)

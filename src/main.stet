@@ -14,7 +14,7 @@ import ./view
 
 // Finds the cues that quote a melody.
 data Options {
-  paths: Paths,  // a note list, or a folder of .notes files
+  paths: Paths,  // a note list, a MIDI file, or a folder of .notes, .mid and .midi files
 }
 
 type Paths = List<cli.File> where it.size > 0

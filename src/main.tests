@@ -4,6 +4,7 @@ import sockets { FakeSignals }
 import system { FakeDisk, FakeEnv, FakeLog, FakeStdin, FakeStdout }
 import unix { FakeTerminal }
 import extra/tui
+import ./midi_files
 
 fn disk_with_cues() -> FakeDisk {
   var disk = FakeDisk.new()
@@ -136,4 +137,76 @@ test "it doesn't start without a cue" {
     "find-that-tune: nowhere: no such file or folder",
     "find-that-tune: no note list was loaded",
   ]
+}
+
+// Returns the words of each row of the list.
+fn rows(count: Size) -> List<Text> {
+  last_screen().lines()[6..6 + count].map(row => row.replace("│", "").words().list().join(" "))
+}
+
+fn add_chase_and_dawn(division: Int) {
+  Fs.files["reel/Chase.MID"] = midi_files.chase(division)
+  Fs.files["reel/Dawn.notes"] = copy "Oboe: C4 D4 E4 F4 G4".bytes
+  Env.arguments =
+    each(["reel"], ["reel/Dawn.notes", "reel/Chase.MID"], ["reel/Chase.MID", "./reel"])
+}
+
+test "MIDI files and note lists are in one list" {
+  run_as_written()
+  add_chase_and_dawn(each(480, 96))
+  Stdin.after(1s, "cdefg")
+  Stdin.after(2s, "q")
+  expect main() == 0 and last_screen().contains("2 of 2 cues")
+  expect rows(2) == ["Chase exact ●●●●● Flute 2 up a tone", "Dawn exact ●●●●● Oboe 1 same key"]
+}
+
+test "a MIDI cue opens at its passage" {
+  run_as_written()
+  add_chase_and_dawn(each(480, 96))
+  Stdin.after(1s, "cdefg\r")
+  Stdin.after(2s, "q")
+  expect main() == 0 and last_screen().contains("Flute, bars 2-3: up a tone")
+  expect last_screen().contains("F#4") and last_screen().contains("reel/Chase.MID")
+}
+
+test "each MIDI file that can't be used is reported, and the others are still searched" {
+  run_as_written()
+  chase = midi_files.chase()
+  Fs.files["reel/Chase.MID"] = chase
+  Fs.files["reel/cut.mid"] = copy chase[..chase.size - 1]
+  Fs.files["reel/drums.mid"] =
+    midi_files.file([midi_files.track(midi_files.run(midi_files.scale, channel: 10))])
+  Fs.files["reel/frames.mid"] = midi_files.header(1, 2, 0xe728) + chase[14..]
+  Fs.files["reel/hello.mid"] = copy "hello".bytes
+  Fs.files["reel/songs.mid"] = midi_files.header(2, 2, 480) + chase[14..]
+  Env.arguments = ["reel"]
+  Stdin.after(1s, "q")
+  expect main() == 1 and rows(2) == ["Chase Flute", ""]
+  expect last_screen().contains("5 files weren't loaded: reel/cut.mid: it's cut short")
+  expect Log.lines == [
+    "find-that-tune: reel/cut.mid: it's cut short, so copy or export it again",
+    "find-that-tune: reel/drums.mid: it has no notes, apart from any drums or notes below A0",
+    "find-that-tune: reel/frames.mid: it's timed in frames, so export it in bars and beats",
+    "find-that-tune: reel/hello.mid: it isn't a MIDI file",
+    "find-that-tune: reel/songs.mid: it's a format 2 MIDI file, so export it as format 0 or 1",
+  ]
+}
+
+test "it loads the MIDI files below a folder, each of them once, apart from hidden ones" {
+  run_as_written()
+  for name in ["act 2/chase.midi", "._chase.mid", ".git/chase.mid", "chase.mid.bak"] {
+    Fs.files["cues/{name}"] = midi_files.chase()
+  }
+
+  file_details.make_symlink("act 2/chase.midi", "cues/latest.mid")
+  Stdin.after(1s, "q")
+  expect main() == 0 and last_screen().contains("3 cues") and rows(1) == ["chase Flute"]
+}
+
+test "a link with the wrong ending doesn't keep a cue from loading" {
+  run_as_written()
+  file_details.make_symlink("dawn.notes", "cues/a.mid")
+  Stdin.after(1s, "q")
+  expect main() == 1 and last_screen().contains("2 cues")
+  expect Log.lines == ["find-that-tune: cues/a.mid: it isn't a MIDI file"]
 }
