@@ -1,3 +1,4 @@
+import random
 import ./app { App }
 import ./library { Library }
 import ./marks
@@ -92,4 +93,152 @@ test "a sampler's switch isn't a note, but A0 is" {
 test "a pitch that's struck again is a new note, even if the two overlap" {
   events = run("D4", 960) + [on(0, 60), on(480, 60), off(500, 60), off(960, 60)]
   expect row(file([track(events)]), "ccd") == "●●● bar 1"
+}
+
+// What follows compares the whole reader with a slow one that's written from README.md's rules. Its
+// ticks are 96th notes, so a 32nd note is three of them, and notes often come that close.
+table Wait    | ticks: Int {
+  none_at_all | 0
+  one         | 1
+  two         | 2
+  three       | 3
+  eighth      | 12
+  almost_bar  | 93
+  long        | 288
+}
+
+type Height = Int where 0 <= it <= 3
+
+// Each wait is the sum of two, to come near a bar line from either side.
+data Stroke { wait: (Wait, Wait), length: (Wait, Wait), height: Height }
+data Change { wait: (Wait, Wait), beats: Height, halvings: Height, is_in_first_track: Bool }
+
+data Music { strokes: List<Stroke>, changes: List<Change> }
+  where strokes.size <= 16 and changes.size <= 4
+
+data Struck { number: Int, start: Int, end: Int }
+
+fn ticks(waits: (Wait, Wait)) -> Int { waits.0.ticks + waits.1.ticks }
+
+// A release ends the oldest note of its pitch, so none ends before an older one does.
+fn Music.notes(self) -> List<Struck> {
+  var notes = List<Struck>(), start = 0
+  for stroke in @strokes {
+    start += ticks(stroke.wait)
+    number = 60 + stroke.height
+    older_end = notes.last_where(each => each.number == number)?.end else 0
+    notes.push(Struck { number, start, end: max(start + ticks(stroke.length), older_end) })
+  }
+
+  notes
+}
+
+// Returns the tick, the beats and the halvings of each signature in one track.
+fn Music.signatures(self, is_first_track: Bool) -> List<(Int, Int, Int)> {
+  var found = List<(Int, Int, Int)>(), tick = 0
+  for change in @changes {
+    tick += ticks(change.wait)
+    if change.is_in_first_track == is_first_track {
+      found.push((tick, 1 + change.beats, [1, 2, 3, 5][change.halvings]))
+    }
+  }
+
+  found
+}
+
+// Writes the music with so many of the file's ticks to each of the model's. `seed` orders the
+// notes that start together.
+fn Music.written(self, factor: Int, seed: u64, is_compact: Bool) -> List<u8> {
+  var rng = random.new(seed), notes = copy @notes()
+  rng.shuffle(edit notes)
+  events = notes.flat_map(each => note(each.number, each.start * factor, each.end * factor))
+  [first, second] = [true, false].map(is_first => {
+    @signatures(is_first)
+      .map(((tick, beats, halvings)) => signature(tick * factor, u8(beats), u8(halvings)))
+  }) else panic("there are two tracks")
+
+  file([track(first), track(second + events, is_compact)], 24 * factor)
+}
+
+// Returns the tick at which each bar begins, to well beyond the last note.
+fn Music.bar_lines(self) -> List<Int> {
+  signatures = @signatures(true) + @signatures(false)
+  var lines: List<Int> = [0], length = 96
+  for tick in 0..(@notes().map(each => each.end).max() else 0) + 4 {
+    if tick == lines[lines.size - 1] + length { lines.push(tick) }
+    if signatures.last_where(each => each.0 == tick) is some((_, beats, halvings)) {
+      _ = lines.push_unique(tick)
+      length = beats * (96 >> halvings)
+    }
+  }
+
+  lines
+}
+
+// Returns each melody note's number and bar, and whether it begins a phrase.
+fn Music.model(self) -> List<(Int, Int, Bool)> {
+  notes = @notes()
+  lines = @bar_lines()
+  sounds = notes.map(each => {
+    start = lines.last_where(line => 0 < line - each.start < 3) else each.start
+    end = lines.first_where(line => 0 <= each.end - line < 3) else each.end
+    first = lines.count(line => line <= start)
+    (first, max(first, lines.count(line => line < end)))
+  })
+
+  var melody = List<(Int, Int, Bool)>(), done = 0
+  while done < notes.size {
+    chord = notes[done..].filter(each => each.start - notes[done].start < 3)
+    highest = chord.filter(each => chord.all(other => other.number <= each.number))
+    top = highest.filter(
+      each => highest.all(other => other.end - other.start <= each.end - each.start)
+    )[0]
+    is_covered = notes[..done].any(held => {
+      held.number > top.number and held.end > top.start and 2 * held.end >= top.start + top.end
+    })
+
+    if not is_covered {
+      bar = sounds[notes.find(top) else panic("it's one of the notes")].0
+      var silent_bars = 0, begins_phrase = melody.is_empty()
+      for between in (melody.last()?.1 else bar)..bar {
+        silent_bars = if sounds.any(((first, last)) => first <= between <= last) {
+          0
+        } else {
+          silent_bars + 1
+        }
+
+        if silent_bars == 3 { begins_phrase = true }
+      }
+
+      melody.push((top.number, bar, begins_phrase))
+    }
+
+    done += chord.size
+  }
+
+  melody
+}
+
+test "the melody, its bars and its phrases are the model's, whatever the ticks and the notes' order" (
+  music: Music,
+  seed: u64,
+  is_compact: Bool,
+) {
+  parts = parse(music.written(each(1, 20, 1365), seed, is_compact), "", "").parts
+  expect parts.flat_map(played => List.filled_by(played.notes.size, at => {
+    (
+      Int(played.notes[at].pitch.number()),
+      played.notes[at].bar,
+      played.phrases.any(phrase => phrase.start == at),
+    )
+  })) == music.model()
+}
+
+test "a file that's damaged is refused, or else can be searched" (
+  music: Music,
+  damage: List<(u16, u8)>,
+) {
+  var bytes = music.written(20, 0, true)
+  for (at, byte) in damage.first_items(3) { bytes[Int(at) % bytes.size] = byte }
+  _ = row(bytes, "cd") catch _ {}
 }
