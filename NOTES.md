@@ -70,4 +70,5 @@ None.
   several tracks in format 0, and padding after a track's end marker or the last chunk. Padding is
   spaces and control characters, such as zeros.
 - More tracks than the header counts, a track with no end marker or with events after it, and a time
-  signature with no beats are damage.
+  signature with no beats are damage. So is a melody note after bar 4,294,967,295, as with `@` in a
+  note list, since a narrow screen would cut its number short.

@@ -33,5 +33,10 @@ pub fn parse(bytes: [u8], title: Str, file: Str) -> Cue {
     }
   }
 
+  // As in a note list, a bar's number has to be short enough for the smallest screen to show whole.
+  if parts.any(played => played.notes.any(note => note.bar > u32.max_value())) {
+    fail midi.Problem.damaged
+  }
+
   Cue { title, file, parts }
 }

@@ -95,6 +95,14 @@ test "a pitch that's struck again is a new note, even if the two overlap" {
   expect row(file([track(events)]), "ccd") == "●●● bar 1"
 }
 
+test "a note can be as late as one in a note list, but a later one is damage" {
+  // At one tick to a quarter note, each tick is a bar of 1/4.
+  waits = List.filled_by(17, at => midi_files.meta(at * 0xfff_ffff, 0x01, ""))
+  start = waits + [signature(0, 1, 2), on(0, 60)]
+  expect row(file([track(start + [on(4_294_967_294, 62)])], 1), "cd") == "●● bars 1-4294967295"
+  expect parse(file([track(start + [on(4_294_967_295, 62)])], 1), "", "") fails :damaged
+}
+
 // What follows compares the whole reader with a slow one that's written from README.md's rules. Its
 // ticks are 96th notes, so a 32nd note is three of them, and notes often come that close.
 table Wait    | ticks: Int {
