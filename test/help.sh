@@ -1,0 +1,3 @@
+#!/bin/sh
+# The help mentions MIDI.
+"$PROGRAM" --help 2>&1 | grep -q "a MIDI file"
