@@ -11,11 +11,40 @@ data Stretch { start: Int, first_bar: Int, bar_length: Int }
 
 // The stretches are in order, and of several that start together, all but the last are empty.
 pub type Meter { pub readonly ticks_per_quarter: TicksPerQuarter, stretches: List<Stretch> }
+  claim are_joined(@stretches)
+
+// Bar 1 begins at tick 0. Each later stretch has the number that follows the last bar, whole or
+// not, of the one before.
+spec fn are_joined(stretches: [Stretch]) -> Bool {
+  stretches.size > 0
+    and stretches[0].start == 0
+    and stretches[0].first_bar == 1
+    and (every each in stretches {
+      each.bar_length > 0 and 1 <= each.first_bar <= each.start + 1 <= (1 << 56) + 1
+    })
+    and (every at in 1..stretches.size { follows(stretches[at - 1], stretches[at]) })
+    and every later in 0..stretches.size {
+      every earlier in 0..later {
+        stretches[earlier].start <= stretches[later].start
+          and stretches[earlier].first_bar <= stretches[later].first_bar
+      }
+    }
+}
+
+spec fn follows(before: Stretch, next: Stretch) -> Bool {
+  bars = next.first_bar - before.first_bar
+  (bars - 1) * before.bar_length < next.start - before.start <= bars * before.bar_length
+}
 
 pub fn Meter.new(ticks_per_quarter: TicksPerQuarter, signatures: [Signature]) -> Meter {
   whole_note = 4 * ticks_per_quarter * steps_per_tick
   var stretches: List<Stretch> = [Stretch { start: 0, first_bar: 1, bar_length: whole_note }]
-  for signature in signatures.sorted_by(each => each.tick) {
+  in_order = signatures.sorted_by(each => each.tick)
+  for at, signature in in_order {
+    invariant are_joined(stretches)
+    invariant at == in_order.size
+      or stretches[stretches.size - 1].start <= in_order[at].tick * steps_per_tick
+
     before = stretches[stretches.size - 1]
     start = signature.tick * steps_per_tick
     stretches.push(Stretch {
@@ -30,12 +59,16 @@ pub fn Meter.new(ticks_per_quarter: TicksPerQuarter, signatures: [Signature]) ->
 
 // A note that starts less than a 32nd note before a bar line starts on it.
 pub fn Meter.first_bar(self, start: Tick) -> Int {
+  claim 1 <= result <= 1 << 57
+
   @bar_at(start * steps_per_tick + @thirty_second() - 1)
 }
 
 // A note that ends less than a 32nd note after a bar line ends on it, but it always sounds in the
 // bar where it starts.
 pub fn Meter.sound(self, start: Tick, end: Tick) -> Sound {
+  claim result.first_bar == @first_bar(start) and result.first_bar <= result.last_bar <= 1 << 57
+
   first_bar = @first_bar(start)
   last_step = end * steps_per_tick - @thirty_second()
   Sound {
@@ -46,7 +79,15 @@ pub fn Meter.sound(self, start: Tick, end: Tick) -> Sound {
 
 fn Meter.thirty_second(self) -> Int { @ticks_per_quarter * steps_per_tick / 8 }
 
+pub proof fn Meter.bars_never_go_back(self, earlier: Tick, later: Tick) {
+  require earlier <= later
+  claim @first_bar(earlier) <= @first_bar(later)
+}
+
 fn Meter.bar_at(self, step: Int) -> Int {
+  proved require 0 <= step < 1 << 57
+  claim 1 <= result <= step + 1
+
   stretch = @stretches[@stretches.partition_point(each => each.start <= step) - 1]
   stretch.first_bar + (step - stretch.start) / stretch.bar_length
 }

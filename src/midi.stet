@@ -77,6 +77,8 @@ fn read_track(body: [u8], edit signatures: List<Signature>) -> Track {
   var input = cursor.new(body), tick: Tick = 0, status: u8? = none
   var name: Text? = none, keyboard = Keyboard {}
   loop {
+    decreases input.remaining()
+
     tick = Tick.of(tick + read_quantity(edit input)) else fail Problem.damaged
     match read_event(edit input, edit status) {
       :strike(key) => keyboard.strike(key, tick)
@@ -98,6 +100,8 @@ type Event = strike(Key) | release(Key) | name([u8]) | signature(Beats, Halvings
 
 // `running` is the status of the last message for a channel, which the next may leave out.
 fn read_event(edit input: Cursor, edit running: u8?) -> Event {
+  claim input.remaining() <= old input.remaining()
+
   has_status = input.rest.first() is some(byte) and byte >= 0x80
   status = if has_status { input.u8() } else { running else fail Problem.damaged }
   match status {
@@ -145,6 +149,12 @@ fn read_meta_event(edit input: Cursor) -> Event {
 
 // Reads up to four bytes of seven bits each. All but the last have their top bit set.
 fn read_quantity(edit input: Cursor) -> Int {
+  claim if succeeds {
+    input.remaining() < old input.remaining() and 0 <= result < 1 << 28
+  }
+
+  claim input.remaining() <= old input.remaining()
+
   var quantity = 0
   for _ in 0..4 {
     byte = input.u8()

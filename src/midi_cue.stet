@@ -18,13 +18,20 @@ pub fn title_of(file: Str) -> Str? {
 
 // In each track, each channel with notes is an instrument.
 pub fn parse(bytes: [u8], title: Str, file: Str) -> Cue {
+  claim never panics
+  claim terminates
+
   music = midi.read(bytes)
   bars = Meter.new(music.ticks_per_quarter, music.signatures)
   var parts = List<Part>(), name_counts = Map<Text, Int>()
   for index, track in music.tracks {
+    invariant every _, count in name_counts { count <= parts.size }
+
     track_name = if track.name.is_empty() { "Track {index + 1}" } else { track.name }
     channels = track.notes.group_by(note => note.channel)
     for channel in channels.keys().sorted() {
+      invariant every _, count in name_counts { count <= parts.size }
+
       name = if channels.size > 1 { "{track_name} ch {channel}" } else { track_name }
       edit count = name_counts.get_or_insert(unicode.name_key(name), 0)
       count += 1

@@ -5,18 +5,20 @@ import ./span { Span }
 // So many silent bars in a row end a phrase.
 const long_rest = 3
 
+pub type Bar = Int where it >= 0
+
 // A note as it's written. If it's tied, it carries on into the next chord.
 pub data Written { pitch: Pitch, is_tied: Bool }
 
 // What an instrument plays at one time. A lone note is a chord of one, and a rest is a chord of
 // none.
-pub data Chord { bar: Int, notes: List<Written> }
+pub data Chord { bar: Bar, notes: List<Written> }
 
 // A note of the melody. `chord` is the position of the chord in which it's struck.
 pub data Note { pitch: Pitch, bar: Int, chord: Size }
 
 // The bars that a note or a chord sounds in.
-pub data Sound { first_bar: Int, last_bar: Int }
+pub data Sound { first_bar: Bar, last_bar: Bar }
 
 pub type Part {
   pub readonly instrument: Text,
@@ -27,32 +29,52 @@ pub type Part {
 
 pub fn Part.new(instrument: Str, chords: [Chord]) -> Part {
   require every at in 1..chords.size { chords[at - 1].bar <= chords[at].bar }
+  claim every phrase in result.phrases { is_phrase(sounds_of(chords), result.notes, phrase) }
 
-  // No phrase reaches across three silent bars, and nothing else ends one.
-  claim every phrase in result.phrases { is_phrase(chords, result.notes, phrase) }
-
-  sounds = chords.filter_map(chord => {
-    if chord.notes.is_empty() { none } else { Sound { first_bar: chord.bar, last_bar: chord.bar } }
-  })
-
-  Part.phrased(instrument, melody_of(chords), sounds)
+  Part.phrased(instrument, melody_of(chords), sounds_of(chords))
 }
 
-// Divides a melody into phrases. `sounds` has all that the instrument plays, melody or not, in
-// order of their first bars.
+// A bar isn't silent if any chord sounds in it, even one that adds no note to the melody.
+fn sounds_of(chords: [Chord]) -> List<Sound> {
+  proved require every at in 1..chords.size { chords[at - 1].bar <= chords[at].bar }
+  claim are_in_order(result)
+  claim every chord in chords {
+    chord.notes.is_empty() or any sound in result { sound.first_bar == chord.bar }
+  }
+
+  claim every sound in result {
+    any chord in chords {
+      not chord.notes.is_empty() and sound.first_bar == chord.bar == sound.last_bar
+    }
+  }
+
+  chords.filter_map(chord => {
+    if chord.notes.is_empty() { none } else { Sound { first_bar: chord.bar, last_bar: chord.bar } }
+  })
+}
+
+// Divides a melody into phrases. `sounds` has all that the instrument plays, melody or not.
 pub fn Part.phrased(instrument: Str, take notes: List<Note>, sounds: [Sound]) -> Part {
-  var phrases = List<Span>(), next = 0, last_heard = notes.first()?.bar else 0
+  proved require are_in_order(sounds)
+  proved require every at in 1..notes.size { notes[at - 1].bar <= notes[at].bar }
+  proved require every note in notes {
+    any sound in sounds { sound.first_bar == note.bar }
+  }
+
+  claim result.instrument == instrument and result.notes == old notes
+
+  // No phrase reaches across three silent bars, and nothing else ends one.
+  claim every phrase in result.phrases { is_phrase(sounds, result.notes, phrase) }
+
+  var phrases = List<Span>(), heard = Heard {}
   for at, note in notes {
     invariant span.divides(phrases, at)
+    invariant every phrase in phrases { is_phrase(sounds, notes, phrase) }
+    invariant heard.is_true_to(sounds)
+    invariant if at == 0 { heard.count == 0 } else { heard.has_reached(sounds, notes[at - 1].bar) }
 
-    var has_rested = at == 0
-    while next < sounds.size and sounds[next].first_bar <= note.bar {
-      if sounds[next].first_bar - last_heard > long_rest { has_rested = true }
-      last_heard = max(last_heard, sounds[next].last_bar)
-      next += 1
-    }
-
-    if has_rested {
+    has_rested = heard.listen_until(sounds, note.bar)
+    if at == 0 or has_rested {
       phrases.push(Span { start: at, end: at + 1 })
     } else {
       phrases[phrases.size - 1].end += 1
@@ -62,22 +84,72 @@ pub fn Part.phrased(instrument: Str, take notes: List<Note>, sounds: [Sound]) ->
   Part { instrument, notes, phrases }
 }
 
-spec fn is_phrase(chords: [Chord], notes: [Note], phrase: Span) -> Bool {
+// How many of the sounds have begun, and the last bar that any of those reaches.
+data Heard { count: Size = 0, last_bar: Bar = 0 }
+
+// Takes in the sounds that begin by this bar, and says whether any of them follows a long rest.
+fn Heard.listen_until(edit self, sounds: [Sound], bar: Int) -> Bool {
+  proved require are_in_order(sounds) and @is_true_to(sounds)
+  proved require any sound in sounds { sound.first_bar == bar }
+  proved require @count == 0 or sounds[@count - 1].first_bar <= bar
+  claim @is_true_to(sounds) and @has_reached(sounds, bar)
+  claim if old @count > 0 {
+    result == falls_silent(sounds, sounds[old @count - 1].first_bar, bar)
+  }
+
+  spec from = @count
+  var has_rested = false
+  while @count < sounds.size and sounds[@count].first_bar <= bar {
+    invariant @is_true_to(sounds) and from <= @count
+    invariant @count == 0 or sounds[@count - 1].first_bar <= bar
+    invariant if from > 0 {
+      has_rested == falls_silent(sounds, sounds[from - 1].first_bar, sounds[@count - 1].first_bar)
+    }
+
+    sound = sounds[@count]
+    prove if @count > 0 and sound.first_bar - @last_bar > long_rest {
+      is_silent(sounds, @last_bar + 1, @last_bar + 3)
+    }
+
+    if @count > 0 and sound.first_bar - @last_bar > long_rest { has_rested = true }
+    if @count == 0 or sound.last_bar > @last_bar { @last_bar = sound.last_bar }
+    @count += 1
+  }
+
+  has_rested
+}
+
+spec fn Heard.is_true_to(self, sounds: [Sound]) -> Bool {
+  @count <= sounds.size
+    and (every at in 0..@count { sounds[at].last_bar <= @last_bar })
+    and (@count == 0 or any at in 0..@count { sounds[at].last_bar == @last_bar })
+}
+
+spec fn Heard.has_reached(self, sounds: [Sound], bar: Int) -> Bool {
+  0 < @count <= sounds.size and sounds[@count - 1].first_bar == bar
+}
+
+pub spec fn are_in_order(sounds: [Sound]) -> Bool {
+  every later in 0..sounds.size {
+    sounds[later].first_bar <= sounds[later].last_bar
+      and every earlier in 0..later { sounds[earlier].first_bar <= sounds[later].first_bar }
+  }
+}
+
+pub spec fn is_phrase(sounds: [Sound], notes: [Note], phrase: Span) -> Bool {
   phrase.start < phrase.end <= notes.size
-    and not falls_silent(chords, notes[phrase.start].bar, notes[phrase.end - 1].bar)
+    and not falls_silent(sounds, notes[phrase.start].bar, notes[phrase.end - 1].bar)
     and (phrase.start == 0
-      or falls_silent(chords, notes[phrase.start - 1].bar, notes[phrase.start].bar))
+      or falls_silent(sounds, notes[phrase.start - 1].bar, notes[phrase.start].bar))
 }
 
 // Between these two bars, there are three in a row in which nothing sounds.
-spec fn falls_silent(chords: [Chord], from: Int, to: Int) -> Bool {
-  any bar in from + 1..to - 2 { is_silent(chords, bar, bar + 2) }
+spec fn falls_silent(sounds: [Sound], from: Int, to: Int) -> Bool {
+  any bar in from + 1..to - 2 { is_silent(sounds, bar, bar + 2) }
 }
 
-spec fn is_silent(chords: [Chord], first_bar: Int, last_bar: Int) -> Bool {
-  every chord in chords {
-    chord.notes.is_empty() or not (first_bar <= chord.bar <= last_bar)
-  }
+spec fn is_silent(sounds: [Sound], first_bar: Int, last_bar: Int) -> Bool {
+  every sound in sounds { sound.last_bar < first_bar or last_bar < sound.first_bar }
 }
 
 // Returns the top note of each chord, unless it's only held over from the chord before.
