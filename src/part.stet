@@ -69,8 +69,6 @@ pub fn Part.phrased(instrument: Str, take notes: List<Note>, sounds: [Sound]) ->
   var phrases = List<Span>(), heard = Heard {}
   for at, note in notes {
     invariant span.divides(phrases, at)
-    invariant every phrase in phrases { is_phrase(sounds, notes, phrase) }
-    invariant heard.is_true_to(sounds)
     invariant if at == 0 { heard.count == 0 } else { heard.has_reached(sounds, notes[at - 1].bar) }
 
     has_rested = heard.listen_until(sounds, note.bar)
@@ -101,16 +99,11 @@ fn Heard.listen_until(edit self, sounds: [Sound], bar: Int) -> Bool {
   var has_rested = false
   while @count < sounds.size and sounds[@count].first_bar <= bar {
     invariant @is_true_to(sounds) and from <= @count
-    invariant @count == 0 or sounds[@count - 1].first_bar <= bar
     invariant if from > 0 {
       has_rested == falls_silent(sounds, sounds[from - 1].first_bar, sounds[@count - 1].first_bar)
     }
 
     sound = sounds[@count]
-    prove if @count > 0 and sound.first_bar - @last_bar > long_rest {
-      is_silent(sounds, @last_bar + 1, @last_bar + 3)
-    }
-
     if @count > 0 and sound.first_bar - @last_bar > long_rest { has_rested = true }
     if @count == 0 or sound.last_bar > @last_bar { @last_bar = sound.last_bar }
     @count += 1

@@ -89,10 +89,13 @@ fn melody_of(notes: [Played], chords: [Span], meter: Meter) -> List<Note> {
   // For each number, when the last of its notes so far ends.
   var ends: [Tick; 128] = [0; 128], melody = List<Note>()
   for at, chord in chords {
+    // The earlier chords are all in `ends`, and this one isn't yet.
     invariant are_ends_of(notes, if at == 0 { 0 } else { chords[at - 1].end }, ends)
 
     struck = notes[chord.start..chord.end]
     top = top_of(struck)
+
+    // Even a note of no length is only under one that ends after it starts.
     halfway = top.start + max((top.end - top.start).ceil_div(2), 1)
     if ends[top.number + 1..].all(end => end < halfway) {
       melody.push(Note {
