@@ -1,11 +1,15 @@
 # Notes
 
 ## Open questions
-None.
+- Should a pinned approximate match go above the exact ones? The ticket for pins says that pinned
+  cues go to the top of the list, but SPEC.md and rule 2 say that exact matches always come first.
+  The ticket doesn't name that rule, and none of its cases has the two clash, so the rule is kept:
+  a pinned approximate match goes to the top of the approximate ones. The cost is that a screenful
+  of exact matches pushes it out of sight. To have it above them, SPEC.md and rule 2 have to change.
 
 ## Rules that must always hold
 1. Moving my melody, or a cue, to another key never changes its rank.
-2. Exact matches always come before approximate ones.
+2. Exact matches always come before approximate ones, whatever is pinned.
 3. Whenever a match is on the screen, each of its slips is marked, and a note that isn't marked
    really fits.
 4. A match never jumps between instruments, and so never between MIDI tracks or channels.
@@ -18,6 +22,8 @@ None.
 10. The same music gives the same matches, marks and bars, whatever its MIDI file's ticks per quarter
     note, and whatever the order of the notes that start at one tick.
 11. No file, however damaged, crashes or hangs the program, or keeps other cues from loading.
+12. Pinning never changes which cues are listed, or any cue's slips, marks, instrument, bar or key.
+13. A pin stays on the very cue that I put it on, and a row always opens its own cue.
 
 ## Other rules
 - A file that ends in `.mid` or `.midi`, in any case, is read as MIDI, by README.md's rules. Any other
@@ -27,9 +33,14 @@ None.
 - The change of key is the interval from the tapped melody to the passage. Ups and downs have no
   key, so they show the note that the passage starts on.
 - Only a chord's top note is searched, and in MIDI not even that if it's under a held note.
-- The list has one row for each cue. Cues with as many slips are in order of title, ignoring case.
-  Accented letters come after z. Runs of the digits 0 to 9 are compared by their value, and "Cue 02"
-  comes just before "Cue 2".
+- The list has one row for each cue. Pins aside, cues with as many slips are in order of title,
+  ignoring case. Accented letters come after z. Runs of the digits 0 to 9 are compared by their value,
+  and "Cue 02" comes just before "Cue 2".
+- Space pins the chosen cue or takes its pin off, and the choice moves to the cue that was just below,
+  if there was one. Pinned cues go as far up as rule 2 lets them, in their usual order, and have `* `
+  before their titles however narrow the list is. A pin lasts until it's taken off or I quit.
+- Changing the melody or the forgiveness chooses the top row, even if a pin has put it above a better
+  match.
 - Every slip counts the same, and each note of an ornament is a slip of its own.
 - Pitches are compared with their octaves, so one note in another octave is a wrong note. Spelling
   doesn't matter: F#4 is Gb4, in a tie too.
@@ -56,7 +67,8 @@ None.
   encoded. But "Flöte" and "Flote" are two instruments.
 - A file that can't be read, or has a mistake such as a tie that leads nowhere or no notes at all,
   is left out whole. The screen shows how many there are and the first, standard error has them
-  all, and the exit code is 1. If no cue is left, the screen doesn't open.
+  all, and the exit code is 1. If no cue is left, the screen doesn't open, and the last line is
+  "no cue was loaded".
 - In a folder, hidden files and folders are passed over, and links to folders aren't followed. A link
   to a file outside the folder is reported as a file that can't be read.
 - A file is one cue, however many names or links lead to it. A copy is another cue.
