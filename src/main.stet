@@ -44,9 +44,7 @@ fn main() -> u8 {
 
   // These are still on the terminal when the screen closes.
   for problem in loaded.problems { Log.line("find-that-tune: {system.unquoted_line(problem)}") }
-  if loaded.cues.is_empty() {
-    return io.report(1, "find-that-tune: no note list was loaded")
-  }
+  if loaded.cues.is_empty() { return io.report(1, "find-that-tune: no cue was loaded") }
 
   var app = App.new(Library.new(loaded.cues), loaded.problems)
   ending = run_on_screen(edit app) catch e {

@@ -133,10 +133,15 @@ test "one silent instrument among others isn't a mistake" {
 test "it doesn't start without a cue" {
   Env.arguments = List.filled(each(1, 2), "nowhere")
   expect main() == 1 and Stdout.out.is_empty()
-  expect Log.lines == [
-    "find-that-tune: nowhere: no such file or folder",
-    "find-that-tune: no note list was loaded",
-  ]
+  expect Log.lines
+    == ["find-that-tune: nowhere: no such file or folder", "find-that-tune: no cue was loaded"]
+}
+
+test "an empty folder has no cue" {
+  io.make_folders("empty")
+  Env.arguments = ["empty"]
+  expect main() == 1 and Stdout.out.is_empty()
+  expect Log.lines == ["find-that-tune: no cue was loaded"]
 }
 
 // Returns the words of each row of the list.
