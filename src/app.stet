@@ -2,6 +2,7 @@
 part app_proofs
 
 import ./library { Library }
+import ./listing { Pins, Row }
 import ./passage { Passage }
 import ./promises
 import ./query { Forgiveness, Query }
@@ -15,7 +16,11 @@ pub type App {
   pub readonly problems: List<Text>,
   pub readonly tapping: Tapping = Tapping.new(),
   pub readonly forgiveness: Forgiveness = :a_few,
+  // These are in order of rank, whatever is pinned.
   pub readonly matches: Frozen<List<Match>> = Frozen.of([]),
+  pub readonly pins: Pins = Set(),
+  // The list has every cue until something has been tapped, and then it has the matches.
+  pub readonly rows: Frozen<List<Row>>,
   // A row of the list.
   pub readonly selected: Size = 0,
   // The passages of the opened cue, and which of them is shown. It's empty if no cue is open.
@@ -28,7 +33,7 @@ pub type App {
   pub top_row: Size = 0,
   pub was_hidden: Bool = false,
 }
-  // The list is the ranking of what's tapped now.
+  // The matches are the ranking of what's tapped now.
   claim if query_for(@tapping, @forgiveness) is some(wanted) {
     @matches.value == search.rank(wanted, @library.lines)
       and search.has_every_quote(wanted, @library.lines, @matches.value)
@@ -39,13 +44,14 @@ pub type App {
   claim if not @places.is_empty() {
     @place < @places.size
       and query_for(@tapping, @forgiveness) is some(wanted)
-      and @matches.get(@selected) is some(chosen)
+      and @rows.get(@selected) is some(chosen)
       and @library.lines.get(chosen.cue) is some(lines)
       and @places.value == search.places(wanted, chosen.cue, lines)
   }
 
 pub fn App.new(take library: Library, take problems: List<Text>) -> App {
-  App { library: Frozen.of(library), problems }
+  rows = listing.of_cues(library.cues.size, Set())
+  App { library: Frozen.of(library), problems, rows: Frozen.of(rows) }
 }
 
 // Returns none until something has been tapped.
@@ -83,24 +89,33 @@ pub fn App.forgive_more(edit self, levels: Int) {
 }
 
 fn App.search(edit self, take tapped: Tapping, forgiveness: Forgiveness) {
-  matches: List<Match> = if query_for(tapped, forgiveness) is some(wanted) {
-    @library.search(wanted)
+  if query_for(tapped, forgiveness) is some(wanted) {
+    @matches = Frozen.of(@library.search(wanted))
+    @rows = Frozen.of(listing.of_matches(@matches.value, @pins))
   } else {
-    []
+    @matches = Frozen.of([])
+    @rows = Frozen.of(listing.of_cues(@library.cues.size, @pins))
   }
 
-  (@tapping, @forgiveness) = (tapped, forgiveness)
-  (@matches, @selected, @places) = (Frozen.of(matches), 0, Frozen.of([]))
+  (@tapping, @forgiveness, @selected, @places) = (tapped, forgiveness, 0, Frozen.of([]))
 }
 
-// The list has every cue until something has been tapped, and then it has the matches.
-pub fn App.row_count(self) -> Size {
-  if @query() is none { @library.cues.size } else { @matches.size }
+// Returns none if there's no such row, or nothing has been tapped.
+pub fn App.match_in(self, row: Size) -> Match? { @matches.get(try @rows.get(row)?.rank) }
+
+// Pins the selected cue or takes its pin off, and selects the one that was below it, if any.
+pub fn App.toggle_pin(edit self) {
+  if @opened() is not none { return }
+  chosen = @rows.get(@selected) else return
+  next = @rows.get(@selected + 1) else chosen
+  if @pins.has(chosen.cue) { @pins.swap_remove(chosen.cue) } else { @pins.add(chosen.cue) }
+  @rows = Frozen.of(listing.pinned_first(@rows.value, @pins))
+  @selected = @rows.find(next) else panic("a pin only moves rows")
 }
 
 // Closes any cue that's open, since that's always the selected one.
 pub fn App.select(edit self, row: Size) {
-  if row >= @row_count() { return }
+  if row >= @rows.size { return }
   @close()
   @selected = row
 }
@@ -108,12 +123,12 @@ pub fn App.select(edit self, row: Size) {
 // Does nothing if that row has no match.
 pub fn App.open(edit self, row: Size) {
   // Every row opens, at a passage of its cue that fits as well as the row says.
-  claim if (old @matches).get(row) is some(listed) {
+  claim if (old self).match_in(row) is some(listed) {
     @opened() is some(shown) and shown.cue == listed.cue and shown.fit.slips == listed.fit.slips
   }
 
   wanted = @query() else return
-  found = @matches.get(row) else return
+  found = @match_in(row) else return
   @places = Frozen.of(@library.places(wanted, found.cue))
   (@selected, @place, @scroll) = (row, 0, none)
 }

@@ -133,8 +133,8 @@ fn list_title(state: App) -> Text {
 
 fn cue_list(edit state: App) {
   columns = [ui.TableColumn { title: "Cue" }, ui.TableColumn { title: "Instruments" }]
-  state.select(ui.table_list("cues", columns, state.row_count(), state.selected, (row, column) => {
-    music = state.library.cues[row]
+  state.select(ui.table_list("cues", columns, state.rows.size, state.selected, (row, column) => {
+    music = state.library.cues[state.rows[row].cue]
     ui.label(
       if column == 0 { music.title } else { music.parts.map(each => each.instrument).join(", ") }
     )
@@ -183,11 +183,9 @@ fn match_list(edit state: App, width: Size) {
     width: width_of(field, state, width),
   })
 
-  state.select(
-    ui.table_list("matches", columns, state.row_count(), state.selected, (row, column) => {
-      match_cell(state, state.matches[row], Field.all[column])
-    })
-  )
+  state.select(ui.table_list("matches", columns, state.rows.size, state.selected, (row, column) => {
+    match_cell(state, state.matches[state.rows[row].rank], Field.all[column])
+  }))
 
   keep_place(edit state, "matches")
 }
