@@ -40,6 +40,8 @@ fn ask_for_room() {
   ui.intercept_keys(event => event is not :key(:char('q'), :plain) | :key(:char('c'), :ctrl))
 }
 
+const list_keys = "↑↓ choose  Enter open  Space pin  ←→ forgive  Backspace undo  Esc clear  q quit"
+
 fn search_screen(edit state: App, width: Size) {
   melody_panel(state)
   ui.panel(list_title(state), height: :fill, padding: (1, 0), () => {
@@ -64,7 +66,8 @@ fn search_screen(edit state: App, width: Size) {
   if ui.is_pressed(:left) { state.forgive_more(-1) }
   if ui.is_pressed(:right) { state.forgive_more(1) }
   if ui.is_pressed(:enter) { state.open(state.selected) }
-  ui.label("↑↓ choose  Enter open  ←→ forgive  Backspace undo  Esc clear  q quit", style: dim)
+  if ui.is_pressed(:char(' ')) { state.toggle_pin() }
+  ui.label(list_keys, style: dim)
 }
 
 fn tap_for(mode: Mode, key: tui.Key) -> Tap? {
@@ -134,13 +137,17 @@ fn list_title(state: App) -> Text {
 fn cue_list(edit state: App) {
   columns = [ui.TableColumn { title: "Cue" }, ui.TableColumn { title: "Instruments" }]
   state.select(ui.table_list("cues", columns, state.rows.size, state.selected, (row, column) => {
-    music = state.library.cues[state.rows[row].cue]
-    ui.label(
-      if column == 0 { music.title } else { music.parts.map(each => each.instrument).join(", ") }
-    )
+    cue = state.rows[row].cue
+    if column == 0 { return title_cell(state, cue, Style {}) }
+    ui.label(state.library.cues[cue].parts.map(each => each.instrument).join(", "))
   }))
 
   keep_place(edit state, "cues")
+}
+
+fn title_cell(state: App, cue: Size, style: Style) {
+  star = if state.pins.has(cue) { "* " } else { "" }
+  ui.label("{star}{state.library.cues[cue].title}", style)
 }
 
 // A list forgets how far it was scrolled while the terminal is too small to draw it.
@@ -194,7 +201,7 @@ fn match_cell(state: App, found: Match, field: Field) {
   place = state.passage(found)
   is_exact = found.fit.slips == 0
   match field {
-    :cue => ui.label(state.library.cues[found.cue].title, style: Style { bold: is_exact })
+    :cue => title_cell(state, found.cue, Style { bold: is_exact })
     :fit => ui.label(if is_exact { "exact" } else { found.fit.slips.with_noun("slip", "slips") })
     :notes => ui.with_size(height: :fixed(1), (room, _) => {
       ui.styled_text(marks.strip(place.columns, room), wraps: false)

@@ -276,7 +276,7 @@ test "Enter does nothing without a match" {
 
 test "no keys make it panic, on a screen of any size" (choices: List<u8>, columns: u8, rows: u8) {
   all_keys =
-    "abcdefg#-',udsnp\t\r\r".chars.map(char => "{char}") + [up, down, left, right, backspace]
+    "abcdefg#-',udsnp \t\r\r".chars.map(char => "{char}") + [up, down, left, right, backspace]
   keys = choices.first_items(30).map(choice => all_keys[choice % all_keys.size]).join("")
   (width, height) = each((Int(columns), rows % 40), (Int(columns) + 50, rows % 40 + 12))
   expect frame_after("{keys}\r", (width, height)).columns == width
@@ -387,6 +387,7 @@ fn keys_of(choices: [u8]) -> Text {
     "#",
     "n",
     "u",
+    " ",
     "\t",
     "\r",
     backspace,
@@ -507,4 +508,128 @@ test "each opened match names its own file, when they're ranked out of the title
   state = app_of_files([("a.notes", "Flute: C4 D4 E4 F4 A4"), ("b.notes", "Flute: C4 D4 E4 F4 G4")])
   expect screen_after("cdefg\r", state: state).contains("exact b.notes │")
   expect screen_after("cdefg\r{down}", state: state).contains("1 wrong a.notes │")
+}
+
+const home = "\x1b[H"
+const end = "\x1b[F"
+
+fn demo_app() -> App { App.new(helpers.demo_library(), []) }
+
+// Returns the first cell of a row. Two spaces end it, as does the Fit column.
+fn title_in(row: Str) -> Text {
+  row.trim_prefix("│").trim().cut_text("  ").0.cut_text(" exact").0
+}
+
+// Returns the titles that are in view, each with its star if it has one.
+fn titles(frame: tui.Frame) -> List<Text> {
+  frame.text().lines()[6..frame.rows - 3].map(title_in).filter(title => title != "│")
+}
+
+fn chosen_title(frame: tui.Frame) -> Text { title_in(ui.highlighted_text(frame)) }
+
+const pin_title_screen = "{theme}{down}{down} "
+
+test "Space lifts a cue to the top, and chooses the one that was below it" {
+  frame = frame_after(pin_title_screen, (120, 24), demo_app())
+  expect titles(frame) == [
+    "* Title Screen",
+    "Farewell at the Pier",
+    "Mira's Theme",
+    "A Mother's Lullaby",
+    "The Last Stair",
+    "Victory Fanfare",
+  ]
+  expect frame.text().contains("6 of 12 cues: 3 exact, 3 approximate")
+  expect chosen_title(frame) == "A Mother's Lullaby"
+}
+
+test "opened matches follow the list's new order, and Space does nothing in one" {
+  opened = "{pin_title_screen}\r"
+  expect screen_after(opened, state: demo_app()).contains("A Mother's Lullaby (match 4 of 6)")
+  expect screen_after("{opened}{up}", state: demo_app()).contains("Mira's Theme (match 3 of 6)")
+  expect screen_after("{opened}{up.repeat(3)}", state: demo_app())
+    .contains("╭ Title Screen (match 1 of 6)")
+  then = each("", escape)
+  expect screen_after("{opened}{up} {then}", state: demo_app())
+    == screen_after("{opened}{up}{then}", state: demo_app())
+}
+
+test "pinned cues keep their usual order, and Space takes a pin off" {
+  var window = Window { state: demo_app() }
+  both = window.after("{pin_title_screen}{up} ", (120, 24))
+  expect titles(both)[..3] == ["* Mira's Theme", "* Title Screen", "Farewell at the Pier"]
+  one = window.after("{home} ", (120, 24))
+  expect titles(one)[..3] == ["* Title Screen", "Farewell at the Pier", "Mira's Theme"]
+  expect chosen_title(one) == "* Title Screen"
+}
+
+test "a pin from before the first tap lasts through a melody, Tab and Escape" {
+  var window = Window { state: demo_app() }
+  frame = window.after("{end}{up} ", (80, 24))
+  expect titles(frame)[0] == "* Title Screen" and titles(frame).size == 12
+  expect chosen_title(frame) == "Victory Fanfare"
+  for keys in [theme, "\t", escape] {
+    expect titles(window.after(keys, (80, 24)))[0] == "* Title Screen"
+  }
+}
+
+test "Space pins among ups and downs too" {
+  frame = frame_after("\tuuudduddu{down} ", state: demo_app())
+  expect titles(frame)[0] == "* {titles(frame_after("\tuuudduddu", state: demo_app()))[1]}"
+}
+
+test "the last cue stays chosen when it's pinned, and the chosen row is always in view" {
+  var window = Window { state: demo_app() }
+  pinned = window.after("{end} ", (50, 12))
+  expect titles(pinned)[0] == "* Victory Fanfare" and chosen_title(pinned) == "* Victory Fanfare"
+  expect chosen_title(window.after(" ", (50, 12))) == "A Mother's Lullaby"
+  expect chosen_title(window.after(end, (50, 12))) == "Victory Fanfare"
+}
+
+const trees = [
+  "title: Ash\nHorn: C4 D4 E4 F#4 G4 A4",
+  "title: Birch\nHorn: C4 D4 Eb4 F4 G4 Ab4",
+  "title: Cedar\nHorn: C4 C#4 E4 F4 G4 Bb4",
+]
+
+test "a pinned cue keeps its slips, isn't listed while it doesn't fit, and comes back pinned" {
+  var window = Window { state: App.new(helpers.library_of(trees), []) }
+  expect titles(window.after("cdefga{end} ", (80, 24))) == ["* Cedar", "Ash", "Birch"]
+  expect screen_after("", state: window.state)
+    .contains("│ * Cedar 2 slips ●×●●●× Horn 1 same key │")
+  empty = window.after(left, (80, 24)).text()
+  expect empty.contains("No cue fits") and window.after(" ", (80, 24)).text() == empty
+  expect titles(window.after(right, (80, 24))) == ["* Cedar", "Ash", "Birch"]
+}
+
+test "a pinned approximate match stays below the exact ones" {
+  frame = frame_after("{theme}{end} ", (120, 24), demo_app())
+  expect titles(frame) == [
+    "Farewell at the Pier",
+    "Mira's Theme",
+    "Title Screen",
+    "* Victory Fanfare",
+    "A Mother's Lullaby",
+    "The Last Stair",
+  ]
+  expect chosen_title(frame) == "* Victory Fanfare"
+}
+
+test "a pin is on one cue, and not on another with the same title" {
+  state = app_of_files([
+    ("a.notes", "title: Dawn\nHorn: C4 D4 E4"),
+    ("b.notes", "title: Dawn\nOboe: C4 D4 E4"),
+  ])
+  expect screen_after("{down} ", state: state).contains("│ * Dawn Oboe │\n│ Dawn Horn │")
+  expect screen_after("{down} cde", state: state).contains("""
+    │ * Dawn exact ●●● Oboe 1 same key │
+    │ Dawn exact ●●● Horn 1 same key │
+    """)
+  expect screen_after("{down} cde\r", state: state).contains("Dawn (match 1 of 2)")
+  expect screen_after("{down} cde\r", state: state).contains("│ Oboe, bar 1: same key │")
+}
+
+test "the line of keys has Space, and fits 80 columns" {
+  expect screen_after(each("", theme)).lines().last()
+    == "↑↓ choose Enter open Space pin ←→ forgive Backspace undo Esc clear q quit"
 }
