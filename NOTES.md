@@ -59,6 +59,7 @@
 - While the terminal is too small, only q and Ctrl-C work, and not the mouse or Ctrl-Z.
 - A long bar number is never cut short. It widens the chart's columns, and in a narrow list it takes
   room from the title and the instrument sooner than from the slips.
+- A pin's star takes its room from the title alone, even if none of the title is then left.
 - The list names a change of key without its whole octaves, and an opened match has them if
   there's room. There, an instrument's name is cut short sooner than the bars or the key.
 - Switching to ups and downs starts from the shape of the pitches as they are now. But once an up or

@@ -146,8 +146,13 @@ fn cue_list(edit state: App) {
 }
 
 fn title_cell(state: App, cue: Size, style: Style) {
-  star = if state.pins.has(cue) { "* " } else { "" }
-  ui.label("{star}{state.library.cues[cue].title}", style)
+  title = state.library.cues[cue].title
+  if not state.pins.has(cue) { return ui.label(title, style) }
+
+  // In the narrowest cells, a title's ellipsis would be drawn over the star or its space.
+  ui.component("pinned title", () => ui.with_size(height: :fixed(1), (room, _) => {
+    ui.label(if room > "* ".size { "* {title}" } else { "*" }, style)
+  }))
 }
 
 // A list forgets how far it was scrolled while the terminal is too small to draw it.

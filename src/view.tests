@@ -633,3 +633,20 @@ test "the line of keys has Space, and fits 80 columns" {
   expect screen_after(each("", theme)).lines().last()
     == "↑↓ choose Enter open Space pin ←→ forgive Backspace undo Esc clear q quit"
 }
+
+test "a pinned row has its star however narrow the list is, and only its title gives way" {
+  bar = each(u32(1), 999_999, 1_000_000, 99_999_999, 999_999_999, 4_294_967_295)
+  state = app_with_many_cues(each(1, 40), bar)
+  size = (each(50..56), 12)
+  plain = ui.highlighted_text(frame_after("{right}{long_keys}", size, state))
+  pinned = ui.highlighted_text(frame_after("{right}{long_keys} {home}", size, state))
+  expect pinned.starts_with("* ")
+  expect pinned.cut_text("4 slips").1 == plain.cut_text("4 slips").1
+  expect pinned.count("×") == 4 and pinned.contains(" {bar} ")
+}
+
+test "a long title is cut short after its star" {
+  state = App.new(helpers.library_of(["title: {"Saga ".repeat(30)}\nHarp: C4 D4"]), [])
+  expect chosen_title(frame_after(" ", (50, 12), state)).starts_with("* Saga Saga")
+  expect screen_after(" cd", (50, 12), state).contains("│ * Sa… exact ●● Harp 1 same key │")
+}
