@@ -650,3 +650,24 @@ test "a long title is cut short after its star" {
   expect chosen_title(frame_after(" ", (50, 12), state)).starts_with("* Saga Saga")
   expect screen_after(" cd", (50, 12), state).contains("│ * Sa… exact ●● Harp 1 same key │")
 }
+
+test "the highlighted row is the chosen cue's, and opens it, after any keys and pins" (
+  moves: List<List<u8>>,
+  width: Width,
+  rows: Rows,
+) {
+  var window = Window { state: app_with_many_cues(60, 1) }
+  size = (width, 11 + rows)
+  _ = window.after(each("", "cd"), size)
+  for keys in moves.first_items(5) {
+    frame = window.after("{keys_of(keys)} ", size)
+    if window.state.opened() is not none { continue }
+    chosen = window.state.rows.get(window.state.selected) else continue
+    star = if window.state.pins.has(chosen.cue) { "* " } else { "" }
+    expect ui.highlighted_text(frame).starts_with("{star}Z{chosen.cue} ")
+    if not window.state.matches.is_empty() {
+      expect window.after("\r", size).text().starts_with("╭ Z{chosen.cue} (match ")
+      _ = window.after("\r", size)
+    }
+  }
+}

@@ -150,6 +150,16 @@ fn main() {
     ])
   }
 
+  // Space moves on to the next cue, so holding it down pins all 500.
+  play("cues", [
+    ("", "500 cues"),
+    (" ".repeat(500), "* cue 499"),
+    ("dgab-afgdcd", "G4 D4 C4 D4 _"),
+    ("", "* cue 321"),
+    (" ", "│ cue 321"),
+    ("\r", "(match 2 of"),
+  ])
+
   write_odd_files()
   play("odd", [("", "6 cues"), ("cc", "of 6 cues: 3 exact")])
 }
