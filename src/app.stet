@@ -40,6 +40,16 @@ pub type App {
   } else {
     @matches.is_empty()
   }
+  // Whatever is pinned, there's one row for each match, or for each cue before the first tap.
+  claim if query_for(@tapping, @forgiveness) is none {
+    listing.has_every_cue(@rows.value, @library.cues.size)
+  } else {
+    listing.has_every_match(@rows.value, @matches.value)
+  }
+  claim listing.is_in_order(@rows.value, @pins)
+  // A pin lasts until it's taken off, and its position always means the same cue.
+  claim every method except [toggle_pin] { identical(@pins, old @pins) }
+  claim every method { identical(@library, old @library) }
   // An opened cue is the selected one, and its passages are for the same melody.
   claim if not @places.is_empty() {
     @place < @places.size
@@ -50,6 +60,8 @@ pub type App {
   }
 
 pub fn App.new(take library: Library, take problems: List<Text>) -> App {
+  claim result.pins.is_empty()
+
   rows = listing.of_cues(library.cues.size, Set())
   App { library: Frozen.of(library), problems, rows: Frozen.of(rows) }
 }
@@ -101,10 +113,27 @@ fn App.search(edit self, take tapped: Tapping, forgiveness: Forgiveness) {
 }
 
 // Returns none if there's no such row, or nothing has been tapped.
-pub fn App.match_in(self, row: Size) -> Match? { @matches.get(try @rows.get(row)?.rank) }
+pub fn App.match_in(self, row: Size) -> Match? {
+  claim (result is not none) == (row < @matches.size)
+
+  @matches.get(try @rows.get(row)?.rank)
+}
 
 // Pins the selected cue or takes its pin off, and selects the one that was below it, if any.
 pub fn App.toggle_pin(edit self) {
+  claim never panics
+
+  // It changes nothing that's found, and nothing that a match is described from.
+  claim identical(self, App { ..old self, pins: @pins, rows: @rows, selected: @selected })
+
+  claim if (old @places).is_empty() and (old @rows).get(old @selected) is some(chosen) {
+    (every cue: Size {
+      (@pins.has(cue) != (old @pins).has(cue)) == (cue == chosen.cue)
+    }) and @rows.get(@selected) == ((old @rows).get(old @selected + 1) else chosen)
+  } else {
+    identical(self, old self)
+  }
+
   if @opened() is not none { return }
   chosen = @rows.get(@selected) else return
   next = @rows.get(@selected + 1) else chosen
@@ -124,7 +153,9 @@ pub fn App.select(edit self, row: Size) {
 pub fn App.open(edit self, row: Size) {
   // Every row opens, at a passage of its cue that fits as well as the row says.
   claim if (old self).match_in(row) is some(listed) {
-    @opened() is some(shown) and shown.cue == listed.cue and shown.fit.slips == listed.fit.slips
+    @opened() is some(shown)
+      and shown.cue == listed.cue == (old @rows)[row].cue
+      and shown.fit.slips == listed.fit.slips
   }
 
   wanted = @query() else return

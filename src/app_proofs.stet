@@ -15,9 +15,28 @@ pub proof fn keys_never_change_the_list(original: App, moved: App, semitones: In
   }
 
   claim moved.matches.value == original.matches.value
+  claim if moved.pins == original.pins { moved.rows.value == original.rows.value } by {
+    listing.there_is_one_order(original.rows.value, moved.rows.value, moved.pins, moved.rows.size)
+  }
 
   // The search is given the same lines and the same query both times.
   prove moved.library.lines == original.library.lines and moved.query() == original.query()
+}
+
+// Whatever is pinned, no exact match is listed below an approximate one.
+pub proof fn no_pin_passes_an_exact_match(state: App, upper: Size, lower: Size) {
+  require upper < lower
+  claim if state.match_in(lower) is some(below) and below.fit.slips == 0 {
+    state.match_in(upper) is some(above) and above.fit.slips == 0
+  }
+}
+
+// With nothing pinned, every row is where the ranking puts it.
+pub proof fn only_a_pin_moves_a_row(state: App, row: Size) {
+  require state.pins.is_empty(), row < state.rows.size
+  claim state.rows[row].rank == row
+
+  if row > 0 { only_a_pin_moves_a_row(state, row - 1) }
 }
 
 proof fn one_more_note_adds_no_cue(before: App, after: App, tap: Tap) {
