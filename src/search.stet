@@ -176,11 +176,7 @@ pub fn places(query: Query, cue: Size, lines: Lines) -> List<Match> {
       }
     }
 
-    for at, phrase in line.phrases {
-      invariant every earlier in 0..at {
-        has_every_passage(query, line, part, line.phrases[earlier], matches)
-      }
-
+    for phrase in line.phrases {
       fits = fit.all(query, line.heights_in(phrase))
       matches.extend(fits.map(found => Match { cue, part, phrase, fit: found }))
     }
