@@ -36,9 +36,6 @@
 - The list has one row for each cue. Pins aside, cues with as many slips are in order of title,
   ignoring case. Accented letters come after z. Runs of the digits 0 to 9 are compared by their value,
   and "Cue 02" comes just before "Cue 2".
-- Space pins the chosen cue or takes its pin off, and the choice moves to the cue that was just below,
-  if there was one. Pinned cues go as far up as rule 2 lets them, in their usual order, and have `* `
-  before their titles however narrow the list is. A pin lasts until it's taken off or I quit.
 - Changing the melody or the forgiveness chooses the top row, even if a pin has put it above a better
   match.
 - Every slip counts the same, and each note of an ornament is a slip of its own.
@@ -59,7 +56,8 @@
 - While the terminal is too small, only q and Ctrl-C work, and not the mouse or Ctrl-Z.
 - A long bar number is never cut short. It widens the chart's columns, and in a narrow list it takes
   room from the title and the instrument sooner than from the slips.
-- A pin's star takes its room from the title alone, even if none of the title is then left.
+- A pin's star shows however narrow the list is. It takes its room from the title alone, even if none
+  of the title is then left.
 - The list names a change of key without its whole octaves, and an opened match has them if
   there's room. There, an instrument's name is cut short sooner than the bars or the key.
 - Switching to ups and downs starts from the shape of the pitches as they are now. But once an up or
