@@ -177,10 +177,15 @@ table Field  | title: Str   | width: ui.Length {
 // that's this much wider for that share to hold every slip.
 const width_beside_bar = 44
 
-fn width_of(field: Field, state: App, screen_width: Size) -> ui.Length {
-  is_crowded =
-    field is :notes and "{state.library.last_bar()}".size > screen_width - width_beside_bar
-  if is_crowded { :fixed(query.most_slips) } else { field.width }
+// With less than this beside a bar number, the title's usual share would hold only an ellipsis.
+const width_for_title = 41
+
+fn width_of(field: Field, room_beside_bar: Int) -> ui.Length {
+  match field {
+    :notes if room_beside_bar < width_beside_bar => :fixed(query.most_slips)
+    :cue if room_beside_bar < width_for_title => :weighted(6)
+    else => field.width
+  }
 }
 
 fn match_list(edit state: App, width: Size) {
@@ -190,9 +195,10 @@ fn match_list(edit state: App, width: Size) {
     return ui.spacer()
   }
 
+  room_beside_bar = width - "{state.library.last_bar()}".size
   columns = Field.all.map(field => ui.TableColumn {
     title: field.title,
-    width: width_of(field, state, width),
+    width: width_of(field, room_beside_bar),
   })
 
   state.select(ui.table_list("matches", columns, state.rows.size, state.selected, (row, column) => {

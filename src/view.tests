@@ -441,6 +441,12 @@ test "a long bar number leaves a narrow row room for its slips" {
   expect row.count("×") == 4 and row.contains(" {bar} ")
 }
 
+test "the longest bar number leaves the narrowest row some of its title" {
+  frame =
+    frame_after("{right}{long_keys}", (50, 12), app_with_many_cues(each(1, 40), 1_000_000_000))
+  expect ui.highlighted_text(frame).starts_with("Z0 4 slips ×××× … 1000000000 same key")
+}
+
 // Returns the numbers above the chart.
 fn chart_bars(screen: Str) -> List<Int> {
   row = screen.lines().first_where(line => line.starts_with("│ Bar")) else panic("there's no chart")
