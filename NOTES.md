@@ -1,11 +1,7 @@
 # Notes
 
 ## Open questions
-- Should a pinned approximate match go above the exact ones? The ticket for pins says that pinned
-  cues go to the top of the list, but SPEC.md and rule 2 say that exact matches always come first.
-  The ticket doesn't name that rule, and none of its cases has the two clash, so the rule is kept:
-  a pinned approximate match goes to the top of the approximate ones. The cost is that a screenful
-  of exact matches pushes it out of sight. To have it above them, SPEC.md and rule 2 have to change.
+None.
 
 ## Rules that must always hold
 1. Moving my melody, or a cue, to another key never changes its rank.
