@@ -2,7 +2,7 @@ import random
 import ./app { App }
 import ./library { Library }
 import ./marks
-import ./midi_files { file, named, note, off, on, run, scale, signature, track }
+import ./midi_files { controller, file, named, note, off, on, run, scale, signature, track }
 import ./pitch
 
 fn instruments(bytes: [u8]) -> List<Text> {
@@ -93,6 +93,41 @@ test "a sampler's switch isn't a note, but A0 is" {
 test "a pitch that's struck again is a new note, even if the two overlap" {
   events = run("D4", 960) + [on(0, 60), on(480, 60), off(500, 60), off(960, 60)]
   expect row(file([track(events)]), "ccd") == "●●● bar 1"
+}
+
+const c6 = 84
+
+fn horn_before_scale(events: [midi_files.Event]) -> List<u8> {
+  track(named("Horn") + events + run(scale, 1920))
+}
+
+test "a note that's never released doesn't hide the tune below it" {
+  stuck = each([on(0, c6)][..], [off(0, c6), on(0, c6)][..])
+  expect row(file([horn_before_scale(stuck)])) == "●●●●● bars 2-3"
+}
+
+test "a tune with no releases at all is found" {
+  strikes = [on(0, 67), on(480, 65), on(960, 64), on(1440, 62), on(1920, 60)]
+  expect row(file([track(named("Horn") + strikes)]), "gfedc") == "●●●●● bars 1-2"
+}
+
+test "all notes off and all sound off end a note that would hide the tune" {
+  held = note(c6, 0, 4320)
+  expect row(file([horn_before_scale(held)])) == "not listed"
+  expect row(file([horn_before_scale(held + [controller(480, each(123, 120))])]))
+    == "●●●●● bars 2-3"
+}
+
+test "they don't end a note of another channel or track, or one that starts at their own tick" {
+  held = note(c6, 0, 4320)
+  number: u8 = each(123, 120)
+  tracks: List<List<u8>> = each(
+    [horn_before_scale(held + [controller(480, number, channel: 2)])],
+    [horn_before_scale(held), track([controller(480, number)])],
+    [horn_before_scale([controller(0, number)] + held)],
+    [horn_before_scale(held + [controller(0, number)])],
+  )
+  expect row(file(tracks)) == "not listed"
 }
 
 test "a note can be as late as one in a note list, but a later one is damage" {
