@@ -1,4 +1,7 @@
-import ./midi_files { chunk, file, header, meta, named, note, off, on, signature, track }
+import random
+import ./midi_files {
+  chunk, controller, file, header, meta, named, note, off, on, signature, track,
+}
 
 // Returns each note's channel, number, start and end, in that order.
 fn notes_of(read_track: Track) -> List<(Int, Int, Int, Int)> {
@@ -47,6 +50,74 @@ test "a note that's never released ends with its own track" {
   music =
     read(file([track([on(5, 60), on(6, 60)], wait_at_end: 94), track([off(50, 60), off(900, 60)])]))
   expect music.tracks.map(notes_of) == [[(1, 60, 5, 100), (1, 60, 6, 100)], []]
+}
+
+type Action = strike | release | all_notes_off | all_sound_off | pedal
+
+// With so few ticks, channels and pitches, gestures often meet.
+data Gesture { action: Action, is_later: Bool, is_on_channel_2: Bool, is_higher: Bool }
+data Timed { tick: Int, action: Action, channel: Int, number: Int }
+
+fn timed(gestures: [Gesture]) -> List<Timed> {
+  List.filled_by(gestures.size, at => Timed {
+    tick: gestures[..at + 1].count(each => each.is_later),
+    action: gestures[at].action,
+    channel: if gestures[at].is_on_channel_2 { 2 } else { 1 },
+    number: if gestures[at].is_higher { 127 } else { 21 },
+  })
+}
+
+fn Timed.event(self) -> midi_files.Event {
+  match @action {
+    :strike => on(@tick, @number, @channel)
+    :release => off(@tick, @number, @channel)
+    :all_notes_off => controller(@tick, 123, @channel)
+    :all_sound_off => controller(@tick, 120, @channel)
+    :pedal => controller(@tick, 64, @channel)
+  }
+}
+
+// Follows README.md's rules, by giving each note in turn the first event that can end it.
+fn model_notes(events: [Timed]) -> List<(Int, Int, Int, Int)> {
+  var notes = List<(Int, Int, Int, Int)>(), used = Set<Int>()
+  for at, struck in events {
+    if struck.action is not :strike { continue }
+    var end = struck.tick
+    for later in at + 1..events.size {
+      other = events[later]
+      is_ending = other.channel == struck.channel and match other.action {
+        :release => other.number == struck.number and not used.has(later)
+        :all_notes_off | :all_sound_off => other.tick > struck.tick
+        :strike | :pedal => false
+      }
+
+      if is_ending {
+        used.add(later)
+        end = other.tick
+        break
+      }
+    }
+
+    notes.push((struck.channel, struck.number, struck.tick, end))
+  }
+
+  notes.sorted()
+}
+
+test "a note lasts only until an event ends it, whatever the order of those that start together" (
+  gestures: List<Gesture>,
+  seed: u64,
+  is_compact: Bool,
+) {
+  events = timed(gestures)
+  var rng = random.new(seed), written = List<midi_files.Event>()
+  for together in events.chunks_by(each => (each.tick, each.action is :release)) {
+    var shuffled = together.map(each => each.event())
+    rng.shuffle(edit shuffled)
+    written.append(shuffled)
+  }
+
+  expect notes_in(track(written, is_compact, wait_at_end: 9)) == model_notes(events)
 }
 
 test "drums and notes below A0 are ignored" {
