@@ -18,6 +18,9 @@ pub type TicksPerQuarter = Int where 1 <= it <= 0x7fff
 
 const drum_channel = 10
 
+// "All sound off" and "all notes off".
+const silencing_controllers: [u8; 2] = [120, 123]
+
 // A note as it was played. Channels are counted from 1.
 pub data Played { channel: Int, number: Playable, start: Tick, end: Tick }
 
@@ -83,6 +86,7 @@ fn read_track(body: [u8], edit signatures: List<Signature>) -> Track {
     match read_event(edit input, edit status) {
       :strike(key) => keyboard.strike(key, tick)
       :release(key) => keyboard.release(key, tick)
+      :silence(channel) => keyboard.silence(channel, tick)
       :name(text) => if name is none { name = decode_name(text) }
       :signature(beats, halvings) => signatures.push(Signature { tick, beats, halvings })
       :end => break
@@ -91,12 +95,19 @@ fn read_track(body: [u8], edit signatures: List<Signature>) -> Track {
   }
 
   if size_without_padding(input.rest) > 0 { fail Problem.damaged }
-  Track { name: name else "", notes: keyboard.finish(tick) }
+  Track { name: name else "", notes: keyboard.finish() }
 }
 
 data Key { channel: Int, number: Playable }
 
-type Event = strike(Key) | release(Key) | name([u8]) | signature(Beats, Halvings) | end | other
+type Event =
+  | strike(Key)
+  | release(Key)
+  | silence(channel: Int)
+  | name([u8])
+  | signature(Beats, Halvings)
+  | end
+  | other
 
 // `running` is the status of the last message for a channel, which the next may leave out.
 fn read_event(edit input: Cursor, edit running: u8?) -> Event {
@@ -125,6 +136,8 @@ fn read_message(edit input: Cursor, status: u8) -> Event {
   if values.any(value => value >= 0x80) { fail Problem.damaged }
 
   channel = Int(status & 0xf) + 1
+  if kind == 0xb and silencing_controllers.has(values[0]) { return :silence(channel) }
+
   if kind is not 0x8 | 0x9 or channel == drum_channel { return :other }
   key = Key { channel, number: Playable.of(values[0]) else return :other }
   if kind == 0x9 and values[1] > 0 { :strike(key) } else { :release(key) }
@@ -173,25 +186,40 @@ fn decode_name(bytes: [u8]) -> Text {
   unicode.trim(unicode.trim(text).trim_chars(name_padding))
 }
 
-// Pairs each note's start with its release. `sounding` has the starts, with the oldest first.
-type Keyboard { sounding: Map<Key, Deque<Tick>> = Map(), notes: List<Played> = [] }
+// Pairs each note's start with its end. `sounding` has the starts for each channel and number, with
+// the oldest first.
+type Keyboard { sounding: Map<Int, Map<Playable, Deque<Tick>>> = Map(), notes: List<Played> = [] }
 
 fn Keyboard.strike(edit self, key: Key, tick: Tick) {
-  @sounding.get_or_insert(key, Deque()).push_back(tick)
+  @sounding.get_or_insert(key.channel, Map()).get_or_insert(key.number, Deque()).push_back(tick)
 }
 
 fn Keyboard.release(edit self, key: Key, tick: Tick) {
-  edit starts = @sounding.get(key) else return
+  edit keys = @sounding.get(key.channel) else return
+  edit starts = keys.get(key.number) else return
   start = starts.pop_front() else return
   @notes.push(Played { channel: key.channel, number: key.number, start, end: tick })
 }
 
-// Ends the notes that were never released.
-fn Keyboard.finish(take self, end: Tick) -> List<Played> {
+// Ends the channel's notes, apart from any that start at this very tick.
+fn Keyboard.silence(edit self, channel: Int, tick: Tick) {
+  edit keys = @sounding.get(channel) else return
+  for number, edit starts in keys {
+    while starts.first() is some(start) and start < tick {
+      decreases starts.size
+
+      @notes.push(Played { channel, number, start, end: tick })
+      _ = starts.pop_front()
+    }
+  }
+}
+
+// A note that nothing has ended has no length, so that it can't hide the notes below it.
+fn Keyboard.finish(take self) -> List<Played> {
   var notes = take @notes
-  for key, starts in @sounding {
-    for start in starts {
-      notes.push(Played { channel: key.channel, number: key.number, start, end })
+  for channel, keys in @sounding {
+    for number, starts in keys {
+      for start in starts { notes.push(Played { channel, number, start, end: start }) }
     }
   }
 

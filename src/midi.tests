@@ -46,10 +46,10 @@ test "a release ends the oldest sounding note of its pitch and channel, if there
     == [(1, 60, 1, 4), (1, 60, 3, 5), (1, 62, 2, 7), (2, 60, 1, 8)]
 }
 
-test "a note that's never released ends with its own track" {
+test "a note that's never released in its own track has no length" {
   music =
     read(file([track([on(5, 60), on(6, 60)], wait_at_end: 94), track([off(50, 60), off(900, 60)])]))
-  expect music.tracks.map(notes_of) == [[(1, 60, 5, 100), (1, 60, 6, 100)], []]
+  expect music.tracks.map(notes_of) == [[(1, 60, 5, 5), (1, 60, 6, 6)], []]
 }
 
 type Action = strike | release | all_notes_off | all_sound_off | pedal

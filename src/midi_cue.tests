@@ -133,7 +133,7 @@ test "they don't end a note of another channel or track, or one that starts at t
 test "a note can be as late as one in a note list, but a later one is damage" {
   // At one tick to a quarter note, each tick is a bar of 1/4.
   waits = List.filled_by(17, at => midi_files.meta(at * 0xfff_ffff, 0x01, ""))
-  start = waits + [signature(0, 1, 2), on(0, 60)]
+  start = waits + [signature(0, 1, 2)] + note(60, 0, 4_294_967_294)
   expect row(file([track(start + [on(4_294_967_294, 62)])], 1), "cd") == "●● bars 1-4294967295"
   expect parse(file([track(start + [on(4_294_967_295, 62)])], 1), "", "") fails :damaged
 }

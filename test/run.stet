@@ -95,12 +95,14 @@ fn repeated(bytes: [u8], count: Size) -> List<u8> {
 fn write_odd_files() {
   io.make_folders("odd")
   strike: [u8; 4] = [1, 0x90, 60, 90]
+  longest_waits = repeated([0xff, 0xff, 0xff, 0x7f, 0, 0], 100_000)
   tracks = [
     ("never released", repeated(concat([strike, [1, 0x90, 61, 90]]), 200_000)),
     ("released late", repeated(strike, 400_000) + repeated([1, 0x80, 60, 0], 400_000)),
     ("one chord", repeated([0, 0x90, 60, 90], 400_000)),
     ("signatures", repeated(concat([strike, [1, 0xff, 0x58, 4, 3, 10, 24, 8]]), 200_000)),
-    ("held for ever", concat([strike, repeated([0xff, 0xff, 0xff, 0x7f, 0, 0], 100_000)])),
+    ("held for ever", concat([strike, longest_waits, [0, 0x80, 60, 0]])),
+    ("all notes off", repeated([0, 0x90, 60, 90, 0, 0xb0, 123, 0], 400_000)),
   ]
 
   for (name, events) in tracks {
@@ -161,5 +163,5 @@ fn main() {
   ])
 
   write_odd_files()
-  play("odd", [("", "6 cues"), ("cc", "of 6 cues: 3 exact")])
+  play("odd", [("", "7 cues"), ("cc", "of 7 cues: 1 exact")])
 }
