@@ -215,3 +215,51 @@ test "a link with the wrong ending doesn't keep a cue from loading" {
   expect main() == 1 and last_screen().contains("2 cues")
   expect Log.lines == ["find-that-tune: cues/a.mid: it isn't a MIDI file"]
 }
+
+const dawn = "Horn: C4 D4 E4 F4 G4"
+
+test "a note list's ending counts in any case, and is left off its title" {
+  run_as_written()
+  for name in ["Dawn.notes", "UP.NOTES", "Mixed.Notes"] {
+    Fs.files["reel/{name}"] = copy dawn.bytes
+  }
+
+  Env.arguments = each(["reel"], ["reel/UP.NOTES", "reel/Mixed.Notes", "reel/Dawn.notes"])
+  Stdin.after(1s, "q")
+  expect main() == 0 and rows(4) == ["Dawn Horn", "Mixed Horn", "UP Horn", ""]
+}
+
+fn add_dawn_and_links() {
+  for name in ["reel/Dawn.notes", "other/Far.notes", "other/shared/Dusk.notes"] {
+    Fs.files[name] = copy dawn.bytes
+  }
+
+  file_details.make_symlink("Dawn.notes", "reel/Alias.notes")
+  file_details.make_symlink("/here/other/Far.notes", "reel/Far.notes")
+  file_details.make_symlink("/here/other/shared", "reel/Shared")
+  file_details.make_symlink("/here/other/shared", "reel/.old")
+}
+
+fn link_report(link: Str) -> Text {
+  "find-that-tune: {link}: it's a link, so name it on the command line to load it"
+}
+
+test "each link in a folder is reported once and not followed, unless it's hidden" {
+  run_as_written()
+  add_dawn_and_links()
+  Env.arguments = each(["reel"], ["reel", "./reel"], ["reel", "reel/Dawn.notes"])
+  Stdin.after(1s, "q")
+  expect main() == 1 and rows(2) == ["Dawn Horn", ""]
+  expect last_screen().contains("3 files weren't loaded")
+  expect Log.lines == ["reel/Alias.notes", "reel/Far.notes", "reel/Shared"].map(link_report)
+}
+
+test "a link that's named is followed, and isn't reported with its folder" {
+  run_as_written()
+  add_dawn_and_links()
+  link = each("reel/Shared", "./reel/Shared", "/here/reel/Shared", "reel/Shared/")
+  Env.arguments = each(["reel", link], [link, "reel"])
+  Stdin.after(1s, "q")
+  expect main() == 1 and rows(3) == ["Dawn Horn", "Dusk Horn", ""]
+  expect Log.lines == ["reel/Alias.notes", "reel/Far.notes"].map(link_report)
+}
