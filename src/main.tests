@@ -263,3 +263,88 @@ test "a link that's named is followed, and isn't reported with its folder" {
   expect main() == 1 and rows(3) == ["Dawn Horn", "Dusk Horn", ""]
   expect Log.lines == ["reel/Alias.notes", "reel/Far.notes"].map(link_report)
 }
+
+table Ending | text: Str {
+  notes      | ".notes"
+  loud_notes | ".NOTES"
+  odd_notes  | ".nOtEs"
+  mid        | ".mid"
+  loud_midi  | ".MIDI"
+  other      | ".txt"
+  absent     | ""
+}
+
+type Place = top | below | hidden | in_hidden_folder
+type Target = neighbor | far_file | far_folder | own_folder | nowhere
+type Content = music | rubbish | link(Target)
+data Item { place: Place, ending: Ending, content: Content, is_named: Bool }
+
+// The file or the link is called "z{at}", and so is any cue that it holds or leads to.
+fn Item.make(self, at: Size) -> Text {
+  folder = match @place {
+    :top => "reel/"
+    :below => "reel/act/"
+    :hidden => "reel/."
+    :in_hidden_folder => "reel/.old/"
+  }
+
+  name = "{folder}z{at}{@ending.text}"
+  music = if @ending is :mid | :loud_midi { midi_files.chase() } else { copy dawn.bytes }
+  match @content {
+    :music => Fs.files[name] = music
+    :rubbish => Fs.files[name] = copy "rubbish".bytes
+    :link(target) => {
+      Fs.files["far/{at}/z{at}.notes"] = copy dawn.bytes
+      Fs.files["far/{at}.bin"] = music
+      file_details.make_symlink(
+        match target {
+          :neighbor => "Dawn.notes"
+          :far_file => system.any_path("/here/far/{at}.bin")
+          :far_folder => system.any_path("/here/far/{at}")
+          :own_folder => "."
+          :nowhere => "nowhere"
+        },
+        system.any_path(name),
+      )
+    }
+  }
+
+  name
+}
+
+test "every link, note list and MIDI file that isn't hidden is loaded or else reported, once" (
+  drawn: List<Item>,
+  is_folder_first: Bool,
+) {
+  run_as_written()
+  Fs.files["reel/Dawn.notes"] = copy dawn.bytes
+  io.make_folders("reel/act")
+  io.make_folders("reel/.old")
+  items = drawn.first_items(10)
+  var named = List<Text>(), expected = List<(Int, Int)>()
+  for at, item in items {
+    name = item.make(at)
+    is_seen = item.place is :top | :below
+    if item.is_named and is_seen and item.content is :link(:far_file | :far_folder) {
+      named.push(name)
+      expected.push((1, 0))
+    } else if not is_seen or (item.content is not :link(_) and item.ending is :other | :absent) {
+      expected.push((0, 0))
+    } else {
+      expected.push(if item.content is :music { (1, 0) } else { (0, 1) })
+    }
+  }
+
+  Env.arguments = if is_folder_first { ["reel"] + named } else { named + ["reel"] }
+  Env.arguments.push("./reel/act")
+  Stdin.after(1s, "q")
+  expect main() == if expected.any(each => each.1 > 0) { 1 } else { 0 }
+  expect Log.lines.size == expected.sum(each => each.1)
+  expect expected == List.filled_by(
+    items.size,
+    at => (
+      Int(rows(12).count(row => row.starts_with("z{at}"))),
+      Int(Log.lines.count(line => line.contains("/z{at}"))),
+    ),
+  )
+}
