@@ -20,6 +20,7 @@ None.
 11. No file, however damaged, crashes or hangs the program, or keeps other cues from loading.
 12. Pinning never changes which cues are listed, or any cue's slips, marks, instrument, bar or key.
 13. A pin stays on the very cue that I put it on, and a row always opens its own cue.
+14. In a folder, every link, note list and MIDI file that isn't hidden is either loaded or reported.
 
 ## Other rules
 - A file that ends in `.mid` or `.midi`, in any case, is read as MIDI, by README.md's rules. Any other
@@ -64,9 +65,12 @@ None.
   is left out whole. The screen shows how many there are and the first, standard error has them
   all, and the exit code is 1. If no cue is left, the screen doesn't open, and the last line is
   "no cue was loaded".
-- In a folder, hidden files and folders are passed over, and links to folders aren't followed. A link
-  to a file outside the folder is reported as a file that can't be read.
-- A file is one cue, however many names or links lead to it. A copy is another cue.
+- In a folder, hidden files, folders and links are passed over. So is a pipe or a device, whatever
+  it's called.
+- A link in a folder is reported unless that very link is named, as `Shared` or `Shared/`. Naming its
+  target, or a path through it such as `Shared/Dusk.notes`, isn't enough.
+- A file is one cue, however many names or links lead to it. A copy is another cue. A link that has
+  several names is one link, too.
 - If a MIDI chord's top note is doubled by one that's just as long, the earlier is the melody. A
   melody note's bar is counted from its own start, and not from its chord's.
 - A MIDI note of no length is still a note. It's under a higher one only if that ends after it starts.

@@ -3,8 +3,6 @@ import unicode
 import ./part { Chord, Part, Written }
 import ./pitch { Pitch }
 
-pub const extension = ".notes"
-
 pub data Cue { title: Text, file: Text, parts: List<Part> }
 
 pub type Problem =
@@ -32,6 +30,12 @@ pub fn Problem.message(self) -> Text {
 type Staff { instrument: Text, chords: List<Chord> = [], next_bar: Int = 1, line_number: Int = 0 }
 
 pub fn file_name(path: Str) -> Str { path.cut_last('/').1 else path }
+
+// Returns none unless the file is named as a note list.
+pub fn title_of(file: Str) -> Str? {
+  (title, some(ending)) = file_name(file).cut_last('.') else return none
+  if ending.equals_no_case_ascii("notes") { title } else { none }
+}
 
 // A cue that has no title is named after its file.
 pub fn parse(text: Str, file: Str) -> Cue {
@@ -65,7 +69,7 @@ pub fn parse(text: Str, file: Str) -> Cue {
     parts.push(Part.new(staff.instrument, staff.chords))
   }
 
-  Cue { title: title else file_name(file).trim_suffix(extension), file, parts }
+  Cue { title: title else title_of(file) else file_name(file), file, parts }
 }
 
 // A part may begin at bar 0, for a pickup.

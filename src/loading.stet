@@ -1,4 +1,6 @@
 // Reads the note lists and the MIDI files that the command line names.
+import cli
+import file_details
 import io
 import ./cue { Cue }
 import ./midi_cue
@@ -12,16 +14,31 @@ pub type Loading {
   // The device and the inode of each file so far, since one file can have many names. A name
   // with the wrong ending mustn't keep a file from being read in its real format.
   seen: Set<(Int, Int, Format)> = Set(),
+  // The device and the inode of each link that's been named or reported, and not of its target.
+  known_links: Set<(Int, Int)> = Set(),
 }
   // Every cue has something to search.
   claim every music in @cues {
     any played in music.parts { played.notes.size > 0 }
   }
 
-pub fn Loading.new() -> Loading { Loading {} }
+pub fn load(named: [cli.File]) -> Loading {
+  var loading = Loading {}
+
+  // These come first, since a link may be named after its folder. `add` reports any failure.
+  for file in named {
+    found = file_details.metadata(file.path(), follow: false) catch _ { continue }
+    if found is some(link) and link.kind is :link {
+      loading.known_links.add((link.device, link.inode))
+    }
+  }
+
+  for file in named { loading.add(file.path()) }
+  loading
+}
 
 // Adds a file, or the cues in a folder and below it, apart from hidden ones.
-pub fn Loading.add(edit self, path: Path) {
+fn Loading.add(edit self, path: Path) {
   stat = io.stat(path) catch e { return @report(e) }
   if stat?.kind != :folder { return @add_file(path) }
 
@@ -30,11 +47,20 @@ pub fn Loading.add(edit self, path: Path) {
   }
 
   for entry in entries {
-    is_cue = entry.name.ends_with(cue.extension) or midi_cue.title_of(entry.name) is not none
-    if is_cue and entry.stat.kind is :file | :link and not is_hidden(entry.name) {
-      @add_file(entry.path)
+    if is_hidden(entry.name) { continue }
+    is_cue = cue.title_of(entry.name) is not none or midi_cue.title_of(entry.name) is not none
+    match entry.stat.kind {
+      :link => @report_link(entry)
+      :file if is_cue => @add_file(entry.path)
+      else => {}
     }
   }
+}
+
+// Whatever it's called, a link may lead to cues, so it's never passed over in silence.
+fn Loading.report_link(edit self, link: io.WalkEntry) {
+  if not @known_links.add((link.stat.device, link.stat.inode)) { return }
+  @problems.push("{link.path.display()}: it's a link, so name it on the command line to load it")
 }
 
 fn Loading.add_file(edit self, path: Path) {

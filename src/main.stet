@@ -9,7 +9,7 @@ import terminal
 import extra/term_ui as ui
 import ./app { App }
 import ./library { Library }
-import ./loading { Loading }
+import ./loading
 import ./view
 
 // Finds the cues that quote a melody.
@@ -39,8 +39,7 @@ fn run_on_screen(edit app: App) -> ui.Ending {
 
 fn main() -> u8 {
   options = cli.read<Options>("find-that-tune") catch e { return cli.report(e) }
-  var loaded = Loading.new()
-  for file in options.paths { loaded.add(file.path()) }
+  loaded = loading.load(options.paths)
 
   // These are still on the terminal when the screen closes.
   for problem in loaded.problems { Log.line("find-that-tune: {system.unquoted_line(problem)}") }

@@ -78,6 +78,7 @@ test "a note list is one cue, however its name is spelled" {
 test "a link to a note list isn't another cue, but a copy of one is" {
   run_as_written()
   file_details.make_symlink("dawn.notes", "cues/latest.notes")
+  Env.arguments = ["cues", "cues/latest.notes"]
   Fs.files["cues/reprise.notes"] = copy Fs.files["cues/dawn.notes"]
   Stdin.after(1s, "q")
   expect main() == 0 and last_screen().contains("3 cues") and last_screen().contains("reprise")
@@ -204,6 +205,7 @@ test "it loads the MIDI files below a folder, each of them once, apart from hidd
   }
 
   file_details.make_symlink("act 2/chase.midi", "cues/latest.mid")
+  Env.arguments = ["cues", "cues/latest.mid"]
   Stdin.after(1s, "q")
   expect main() == 0 and last_screen().contains("3 cues") and rows(1) == ["chase Flute"]
 }
@@ -211,6 +213,7 @@ test "it loads the MIDI files below a folder, each of them once, apart from hidd
 test "a link with the wrong ending doesn't keep a cue from loading" {
   run_as_written()
   file_details.make_symlink("dawn.notes", "cues/a.mid")
+  Env.arguments = ["cues/a.mid", "cues"]
   Stdin.after(1s, "q")
   expect main() == 1 and last_screen().contains("2 cues")
   expect Log.lines == ["find-that-tune: cues/a.mid: it isn't a MIDI file"]
