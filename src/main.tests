@@ -351,3 +351,27 @@ test "every link, note list and MIDI file that isn't hidden is loaded or else re
     ),
   )
 }
+
+// The zeros that pad the file take no room on the disk.
+fn add_padded(name: Str, start: Str, size: Int) {
+  Fs.max_file_size = size
+  Fs.files[name] = copy start.bytes
+  io.open_to_write(system.any_path(name)).resize(size)
+}
+
+test "a file of more than 16 MiB is reported once, and the others are still searched" {
+  run_as_written()
+  (film, arguments): (Str, List<Text>) = each(
+    ("reel/film.mov", ["reel/Dawn.notes", "reel/film.mov"]),
+    ("reel/film.mid", ["reel"]),
+    ("reel/film.notes", ["reel"]),
+    ("reel/film.notes", ["reel", "./reel"]),
+  )
+  Fs.files["reel/Dawn.notes"] = copy dawn.bytes
+  add_padded(film, "{dawn}\n#", 16_777_217)
+  Env.arguments = arguments
+  Stdin.after(1s, "q")
+  expect main() == 1 and rows(2) == ["Dawn Horn", ""]
+  expect last_screen().contains("1 file wasn't loaded")
+  expect Log.lines == ["find-that-tune: {film}: it's over the limit of 16 MiB (16,777,216 bytes)"]
+}
