@@ -23,6 +23,11 @@ pub type Loading {
   }
 
 pub fn load(named: [cli.File]) -> Loading {
+  // No more than 16 MiB of any file is taken into memory, and there's no other way to read one.
+  claim before io.read(_, limit) { limit == 16_777_216 }
+  claim before io.read_text(_, limit) { limit == 16_777_216 }
+  claim never uses files except [io.read, io.read_text, io.stat, io.walk, file_details.metadata]
+
   var loading = Loading {}
 
   // These come first, since a link may be named after its folder. `add` reports any failure.
