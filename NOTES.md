@@ -17,7 +17,8 @@ None.
    or from the MIDI file's time signatures.
 10. The same music gives the same matches, marks and bars, whatever its MIDI file's ticks per quarter
     note, and whatever the order of the notes that start at one tick.
-11. No file, however damaged, crashes or hangs the program, or keeps other cues from loading.
+11. No one file, however large or damaged, crashes or hangs the program, or keeps other cues from
+    loading.
 12. Pinning never changes which cues are listed, or any cue's slips, marks, instrument, bar or key.
 13. A pin stays on the very cue that I put it on, and a row always opens its own cue.
 14. In a folder, every link, note list and MIDI file that isn't hidden is either loaded or reported.

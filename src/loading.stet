@@ -5,6 +5,9 @@ import io
 import ./cue { Cue }
 import ./midi_cue
 
+const max_mebibytes = 16
+const max_bytes = max_mebibytes << 20
+
 type Format = note_list | midi
 
 // One bad file shouldn't hide hundreds of good ones, so it's left out and listed in `problems`.
@@ -78,7 +81,10 @@ fn Loading.add_file(edit self, path: Path) {
 }
 
 fn Loading.add_note_list(edit self, path: Path, file: Str) {
-  text = io.read_text(path)
+  text = io.read_text(path, max_bytes) catch io.Error { reason: :too_large, .. } {
+    return @report_too_large(path, :note_list)
+  }
+
   if not @is_first_reading(path, :note_list) { return }
   music = cue.parse(text, file) catch e {
     return @problems.push("{file}:{e.line_number}: {e.problem.message()}")
@@ -88,13 +94,22 @@ fn Loading.add_note_list(edit self, path: Path, file: Str) {
 }
 
 fn Loading.add_midi(edit self, path: Path, file: Str, title: Str) {
-  bytes = io.read(path)
+  bytes = io.read(path, max_bytes) catch io.Error { reason: :too_large, .. } {
+    return @report_too_large(path, :midi)
+  }
+
   if not @is_first_reading(path, :midi) { return }
   music = midi_cue.parse(bytes, title, file) catch e {
     return @problems.push("{file}: {e.message}")
   }
 
   @add_cue(music, if_silent: "it has no notes, apart from any drums or notes below A0")
+}
+
+fn Loading.report_too_large(edit self, path: Path, format: Format) {
+  if not @is_first_reading(path, format) { return }
+  limit = "{max_mebibytes} MiB ({max_bytes.with_commas()} bytes)"
+  @problems.push("{path.display()}: it's over the limit of {limit}")
 }
 
 // A file counts as seen only once it's been read, since another of its names may be allowed.
