@@ -6,7 +6,7 @@ echo "Horn: C4 D4 E4 F4 G4" > reel/Dawn.notes
 
 # It only asks for the terminal if a cue was loaded.
 reports() {
-  timeout 20 "$PROGRAM" "$@" < /dev/null > output 2>&1 || [ $? = 1 ]
+  timeout 20 "$PROGRAM" "$@" < /dev/null > output 2>&1 || [ $? = 1 ] || echo "it hung or crashed"
   grep -q "can't use the terminal" output || echo "nothing loaded"
   grep -v "can't use the terminal" output || true
 }
@@ -28,3 +28,9 @@ truncate -s 16777216 Padded.notes
 [ "$(reports Padded.notes)" = "" ]
 truncate -s 16777217 Padded.notes
 [ "$(reports reel Padded.notes)" = "$(too_large Padded.notes)" ]
+
+repeated() { yes "$1" | head -n "$2" | tr -d '\n'; }
+
+# Every note of one huge chord is tied to the last note of the next.
+echo "Horn: $(repeated C4~+ 2000000)C4~ $(repeated D4+ 2000000)C4" > Large.notes
+[ "$(reports reel Large.notes)" = "" ]
