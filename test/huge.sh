@@ -31,6 +31,26 @@ truncate -s 16777217 Padded.notes
 
 repeated() { yes "$1" | head -n "$2" | tr -d '\n'; }
 
+loads() { [ "$(reports reel Large.notes)" = "" ]; }
+
+# Each thing that a note list can repeat fills a file nearly to the limit. Any of these would take
+# hours, if its work grew with the square of its size.
+for piece in "C4 " "r " "C4~ " "C4+" "C4~+" "C4| | | |" "||"; do
+  echo "Horn: $(repeated "$piece" $((16000000 / ${#piece})))C4 C4" > Large.notes
+  loads
+done
+
+for line in "Horn: C4" "# To do" ""; do
+  { echo "Horn: C4"; yes "$line" | head -n $((16000000 / (${#line} + 1))); } > Large.notes
+  loads
+done
+
+seq 1300000 | sed 's/$/: C4/' > Large.notes
+loads
+
+printf "Horn: C4\ntitle: %s" "$(repeated a1 8000000)" > Large.notes
+loads
+
 # Every note of one huge chord is tied to the last note of the next.
 echo "Horn: $(repeated C4~+ 2000000)C4~ $(repeated D4+ 2000000)C4" > Large.notes
-[ "$(reports reel Large.notes)" = "" ]
+loads
