@@ -198,7 +198,9 @@ fn Chord.holds(self, held: Pitch) -> Bool {
 
 // Returns a pitch that this chord ties over and `next` doesn't have.
 pub fn Chord.loose_tie(self, next: [Written]) -> Pitch? {
-  @notes.first_where(note => {
-    note.is_tied and not next.any(other => other.pitch.number() == note.pitch.number())
-  })?.pitch
+  if not @notes.any(note => note.is_tied) { return none }
+
+  // Both chords may be huge, so `next` isn't searched for each tie.
+  numbers = Set.of(next.map(note => note.pitch.number()))
+  @notes.first_where(note => note.is_tied and not numbers.has(note.pitch.number()))?.pitch
 }
