@@ -677,3 +677,32 @@ test "the highlighted row is the chosen cue's, and opens it, after any keys and 
     }
   }
 }
+
+const scale = "Horn: C4 D4 E4 F4 G4"
+
+test "the list's screen has the chosen cue's whole title" {
+  (intro, repeat) = ("MUS_Ch03_Forest_Battle_Intro", "MUS_Ch03_Forest_Battle_Loop")
+  library = Library.new([intro, repeat].map(title => cue.parse(scale, "{title}.notes")))
+  var window = Window { state: App.new(library, List.filled(each(0, 1), "a.mid: it's damaged")) }
+  size = each((80, 24), (50, 12))
+  first = window.after("cdefg", size)
+  expect first.text().contains(intro) and not first.text().contains(repeat)
+  expect ui.highlighted_text(first).contains("exact")
+  second = window.after(down, size)
+  expect second.text().contains(repeat) and not second.text().contains(intro)
+  expect ui.highlighted_text(second).contains("exact")
+}
+
+test "an opened match keeps the end of a long path" {
+  exports = "Projects/Lantern/Audio/Music/Chapter_03/Forest/Exports"
+  files = ["approved", "rejected"].map(folder => "{exports}/{folder}/Chase.mid")
+  state = App.new(Library.new(files.map(file => cue.parse("title: Chase\n{scale}", file))), [])
+  (keys, folder) = each(("", "approved"), (down, "rejected"))
+  row = screen_after("cdefg\r{keys}", each((80, 24), (50, 12)), state).lines()[2]
+  expect row.starts_with("│ Passage 1 of 1: exact …") and row.ends_with("/{folder}/Chase.mid │")
+}
+
+test "the narrowest screen names each level of forgiveness" {
+  (keys, words) = each((left, "None"), ("", "A few"), (right, "Four"))
+  expect screen_after(keys, (50, 12)).contains("│ {words} ● fits × wrong ? missing + ornament │")
+}
