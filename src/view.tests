@@ -706,3 +706,80 @@ test "the narrowest screen names each level of forgiveness" {
   (keys, words) = each((left, "None"), ("", "A few"), (right, "Four"))
   expect screen_after(keys, (50, 12)).contains("│ {words} ● fits × wrong ? missing + ornament │")
 }
+
+// Each of these takes another number of columns than of bytes, or of characters.
+table Piece | text: Str  | drawn: Str | columns: Int {
+  word      | "Battle_"  | "Battle_"  | 7
+  accented  | "é"        | "é"        | 1
+  combining | "e\u{301}" | "e\u{301}" | 1
+  wide      | "森の戦い" | "森の戦い" | 8
+  control   | "\x07"     | "?"        | 1
+}
+
+data Name { pieces: List<Piece> }
+
+fn Name.text(self) -> Text { "<{@pieces.map(piece => piece.text).join("")}>" }
+
+// A name that fits is whole. Otherwise it fills the room, give or take half of a wide letter, and
+// all that it loses is at one ellipsis. Returns what's before that.
+fn Name.expect_shown(self, shown: Str, room: Int) -> Text? {
+  whole = "<{@pieces.map(piece => piece.drawn).join("")}>"
+  if 2 + @pieces.sum(piece => piece.columns) <= room {
+    expect shown == whole
+    return none
+  }
+
+  (start, some(rest)) = shown.cut_text("…") else panic("{shown} has no ellipsis")
+  expect whole.starts_with(start) and whole.ends_with(rest) and not rest.starts_with("\u{301}")
+  expect room - 1 <= tui.display_width(shown) <= room and tui.display_width(rest) >= room / 3
+  start
+}
+
+fn app_of_names(titles: [Name], file: Str = "") -> App {
+  cues = titles.map(title => Cue { ..cue.parse(scale, file), title: title.text() })
+  App.new(Library.new(cues), ["a.mid: it's damaged"])
+}
+
+test "any chosen title is shown whole, or else loses only its middle" (
+  first: Name,
+  others: List<Name>,
+  keys: List<u8>,
+  width: Width,
+  rows: Rows,
+) {
+  titles = [first] + others.first_items(5)
+  var window = Window { state: app_of_names(titles) }
+  frame = window.after("{each("", "cd")}{keys_of(keys)}", (width, 11 + rows))
+  if window.state.opened() is not none { return }
+  chosen = window.state.rows.get(window.state.selected) else return
+  title = titles.first_where(each => each.text() == window.state.library.cues[chosen.cue].title)
+    else panic("it's one of the titles")
+
+  shown = frame.text().lines()[frame.rows - 3].trim_end()
+  if title.expect_shown(shown, width) is some(start) {
+    expect tui.display_width(start) >= width / 3
+  }
+
+  expect not ui.highlighted_text(frame).is_blank()
+}
+
+test "any path in an opened match is shown whole, or else loses only its beginning" (
+  path: Name,
+  width: Width,
+) {
+  row = screen_after("cdefg\r", (width, 12), app_of_names([path], path.text())).lines()[2]
+  shown = row.trim_prefix("│ Passage 1 of 1: exact ").trim_suffix(" │")
+  start = path.expect_shown(shown, width - "| Passage 1 of 1: exact   |".size)
+  expect start is none or start == ""
+}
+
+test "at any width, the levels of forgiveness differ in whole words, beside the whole legend" {
+  size = (each(50..90), 12)
+  levels = [left, "", right].map(keys => {
+    lines = screen_after(keys, size).lines()
+    row = lines.first_where(line => line.ends_with(" ● fits × wrong ? missing + ornament │"))
+    Text(row else panic("the legend isn't whole, or a word runs into it"))
+  })
+
+  expect Set.of(levels).size == 3 and not levels.any(row => row.contains("…"))
+}
