@@ -54,6 +54,12 @@ None.
 - While the terminal is too small, only q and Ctrl-C work, and not the mouse or Ctrl-Z.
 - A long bar number is never cut short. It widens the chart's columns, and in a narrow list it takes
   room from the title and the instrument sooner than from the slips.
+- The title below the list has no star. Its row is there before the first tap too, and is blank
+  while no cue fits.
+- An opened match's path has only the room that the passage's number and slips leave, which may be
+  none on a narrow screen.
+- Where the level of forgiveness doesn't fit beside the legend, it's "Forgiving none", "Forgiving a
+  few" or "Forgiving four", and then just "None", "A few" or "Four".
 - A pin's star shows however narrow the list is. It takes its room from the title alone, even if none
   of the title is then left.
 - The list names a change of key without its whole octaves, and an opened match has them if

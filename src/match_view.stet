@@ -4,6 +4,7 @@ import extra/term_ui as ui
 import extra/tui { Frame, Run, Style }
 import ./app { App }
 import ./chart { Slot, Window }
+import ./ellipsis
 import ./marks
 import ./passage { Passage }
 import ./search { Match }
@@ -34,7 +35,9 @@ pub fn show(edit state: App, found: Match) {
     ui.with_size(height: :fixed(1), (width, _) => heading(place, width))
     ui.row(gap: 2, () => {
       ui.label("Passage {state.place + 1} of {state.places.size}: {place.slips_text()}")
-      ui.label(music.file, style: dim, align: :right, width: :fill)
+      ui.with_size(height: :fixed(1), (room, _) => {
+        ui.label(ellipsis.at_start(music.file, room), style: dim, align: :right)
+      })
     })
 
     ui.with_size((width, _) => scrolling_chart(edit state, found, width))

@@ -2,6 +2,7 @@
 import extra/term_ui as ui
 import extra/tui { Style }
 import ./app { App }
+import ./ellipsis
 import ./marks
 import ./match_view
 import ./pitch
@@ -47,10 +48,15 @@ fn search_screen(edit state: App, width: Size) {
   ui.panel(list_title(state), height: :fill, padding: (1, 0), () => {
     if state.query() is none { cue_list(edit state) } else { match_list(edit state, width) }
     ui.row(() => {
-      ui.label(forgiveness_text(state.forgiveness), width: :fill)
+      ui.with_size(height: :fixed(1), (room, _) => forgiveness_label(state.forgiveness, room))
       ui.styled_text(marks.legend(), wraps: false)
     })
   })
+
+  // A row may have room for only the start of its title.
+  chosen = state.rows.get(state.selected)
+  title = if chosen is some(row) { state.library.cues[row.cue].title[..] } else { "" }
+  ui.label(ellipsis.in_middle(title, width), style: bold)
 
   if state.problems.first() is some(problem) {
     count = state.problems.size.with_noun("file wasn't", "files weren't")
@@ -121,10 +127,17 @@ fn melody_panel(state: App) {
   })
 }
 
-table forgiveness_text(forgiveness: Forgiveness) -> Str {
-  :nothing => "Forgiving nothing"
-  :a_few   => "Forgiving a few slips"
-  :plenty  => "Forgiving four slips anywhere"
+// The last of each fits beside the legend on the narrowest screen.
+table forgiveness_texts(forgiveness: Forgiveness) -> [Str; 3] {
+  :nothing => ["Forgiving nothing", "Forgiving none", "None"]
+  :a_few   => ["Forgiving a few slips", "Forgiving a few", "A few"]
+  :plenty  => ["Forgiving four slips anywhere", "Forgiving four", "Four"]
+}
+
+// Shows the longest text that leaves a space after it.
+fn forgiveness_label(forgiveness: Forgiveness, room: Size) {
+  [long, short, shortest] = forgiveness_texts(forgiveness)
+  ui.label(if long.size < room { long } else if short.size < room { short } else { shortest })
 }
 
 fn list_title(state: App) -> Text {

@@ -528,7 +528,7 @@ fn title_in(row: Str) -> Text {
 
 // Returns the titles that are in view, each with its star if it has one.
 fn titles(frame: tui.Frame) -> List<Text> {
-  frame.text().lines()[6..frame.rows - 3].map(title_in).filter(title => title != "│")
+  frame.text().lines()[6..frame.rows - 4].map(title_in).filter(title => title != "│")
 }
 
 fn chosen_title(frame: tui.Frame) -> Text { title_in(ui.highlighted_text(frame)) }
