@@ -24,6 +24,24 @@ test "of several signatures at one tick, the last wins" {
   expect meter_of([(960, 7, 2), (0, 4, 2), (960, 1, 2)]).bars([960, 1440]) == [2, 3]
 }
 
+test "of several signatures that come to one line, the latest wins, and then the last in the file" {
+  expect meter_of([(59, 3, 2), (0, 7, 2), (30, 1, 2)]).bars([480, 1440, 2880]) == [1, 2, 3]
+  expect meter_of([(9, 3, 2), (9, 1, 2), (1, 7, 2)]).bars([0, 480, 960]) == [1, 2, 3]
+}
+
+test "a signature that loses its line leaves no bars behind, however short they'd be" {
+  expect meter_of([(50, 1, 7), (each(50, 55, 59), 4, 2)]).bars([0, 1860, 1861]) == [1, 1, 2]
+}
+
+test "a late signature can come to the line that another began, but doesn't move that line on" {
+  expect meter_of([(960, 4, 2), (1019, 1, 2)]).bars([960, 1440]) == [2, 3]
+  expect meter_of([(1, 4, 2), (59, 4, 2), (60, 4, 2)]).bars([0, 480]) == [2, 2]
+}
+
+test "a signature that's on a bar line stays there, even after a very short bar" {
+  expect meter_of([(0, 1, 6), (30, 4, 2)]).bars([480, 1890, 1891]) == [2, 2, 3]
+}
+
 test "a bar line can fall between two ticks" {
   expect meter_of([(0, 3, 3)], 1).bars([0, 1, 2, 3, 3000]) == [1, 1, 2, 3, 2001]
 }

@@ -41,6 +41,13 @@ test "one track's time signatures hold for the others" {
   expect row(file(each([meters, notes], [notes, meters]))) == "●●●●● {bars}"
 }
 
+test "a signature that's less than a 32nd note late adds no bar" {
+  (tick, beats, from, bar): (Int, u8, Int, Int) =
+    each((1, 4, 2400, 2), (59, 4, 2400, 2), (60, 4, 2400, 3), (1921, 3, 3360, 3))
+  horn = track(named("Horn") + [signature(tick, beats, 2)] + run(scale, from, 240))
+  expect row(file([horn])) == "●●●●● bar {bar}"
+}
+
 test "accompaniment under held notes isn't searched" {
   piano = run("C5 D5 E5 F5 G5", 20, 960) + run("C3 G3 ".repeat(10), 0, 240)
   expect row(file([track(named("Piano") + piano)])) == "●●●●● bars 1-3"
