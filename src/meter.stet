@@ -12,6 +12,7 @@ data Stretch { start: Int, first_bar: Int, bar_length: Int }
 // The stretches are in order, and of several that start together, all but the last are empty.
 pub type Meter { pub readonly ticks_per_quarter: TicksPerQuarter, stretches: List<Stretch> }
   claim are_joined(@stretches)
+  claim leave_no_sliver(@stretches, @ticks_per_quarter)
 
 // Bar 1 begins at tick 0. Each later stretch has the number that follows the last bar, whole or
 // not, of the one before.
@@ -36,12 +37,24 @@ spec fn follows(before: Stretch, next: Stretch) -> Bool {
   (bars - 1) * before.bar_length < next.start - before.start <= bars * before.bar_length
 }
 
+// A bar that a signature cuts short is still at least a 32nd note long.
+spec fn leave_no_sliver(stretches: [Stretch], ticks_per_quarter: Int) -> Bool {
+  every at in 1..stretches.size {
+    length = length_of_last_bar(stretches[at - 1], stretches[at])
+    length == stretches[at - 1].bar_length or 8 * length >= ticks_per_quarter * steps_per_tick
+  }
+}
+
+spec fn length_of_last_bar(before: Stretch, next: Stretch) -> Int {
+  next.start - before.start - (next.first_bar - before.first_bar - 1) * before.bar_length
+}
+
 pub fn Meter.new(ticks_per_quarter: TicksPerQuarter, signatures: [Signature]) -> Meter {
   whole_note = 4 * ticks_per_quarter * steps_per_tick
   var stretches: List<Stretch> = [Stretch { start: 0, first_bar: 1, bar_length: whole_note }]
   in_order = signatures.sorted_by(each => each.tick)
   for at, signature in in_order {
-    invariant are_joined(stretches)
+    invariant are_joined(stretches) and leave_no_sliver(stretches, ticks_per_quarter)
     invariant at == in_order.size
       or stretches[stretches.size - 1].start <= in_order[at].tick * steps_per_tick
 

@@ -215,10 +215,17 @@ fn Music.bar_lines(self) -> List<Int> {
   signatures = @signatures(true) + @signatures(false)
   var lines: List<Int> = [0], length = 96
   for tick in 0..(@notes().map(each => each.end).max() else 0) + 4 {
-    if tick == lines[lines.size - 1] + length { lines.push(tick) }
-    if signatures.last_where(each => each.0 == tick) is some((_, beats, halvings)) {
-      _ = lines.push_unique(tick)
-      length = beats * (96 >> halvings)
+    into_bar = tick - lines[lines.size - 1]
+    if into_bar == length or (into_bar >= 3 and signatures.any(each => each.0 == tick)) {
+      lines.push(tick)
+    }
+
+    // A line takes its signature from the 32nd note that follows it.
+    if lines.last() != tick { continue }
+    for late in 0..3 {
+      if signatures.last_where(each => each.0 == tick + late) is some((_, beats, halvings)) {
+        length = beats * (96 >> halvings)
+      }
     }
   }
 
