@@ -82,6 +82,8 @@ None.
   melody note's bar is counted from its own start, and not from its chord's.
 - A MIDI note of no length is still a note. It's under a higher one only if that ends after it starts.
 - If several bar lines are less than a 32nd note away, a note starts on the last and ends on the first.
+  A signature takes effect from the last that isn't after it. But the lines that a late signature
+  puts before its own tick don't keep another from coming to the same line as it did.
 - Zero bytes around a track's name are trimmed like spaces. " (2)" is added after the channel, and
   even if another track is really named "Horn (2)".
 - Flaws that lose no music aren't damage: running status that carries on over a text or system event,

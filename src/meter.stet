@@ -40,13 +40,14 @@ spec fn follows(before: Stretch, next: Stretch) -> Bool {
 // A bar that a signature cuts short is still at least a 32nd note long.
 spec fn leave_no_sliver(stretches: [Stretch], ticks_per_quarter: Int) -> Bool {
   every at in 1..stretches.size {
-    length = length_of_last_bar(stretches[at - 1], stretches[at])
-    length == stretches[at - 1].bar_length or 8 * length >= ticks_per_quarter * steps_per_tick
+    can_end_at(stretches[at - 1], stretches[at].start, ticks_per_quarter)
   }
 }
 
-spec fn length_of_last_bar(before: Stretch, next: Stretch) -> Int {
-  next.start - before.start - (next.first_bar - before.first_bar - 1) * before.bar_length
+spec fn can_end_at(stretch: Stretch, step: Int, ticks_per_quarter: Int) -> Bool {
+  if stretch.bar_length <= 0 { return false }
+  into_bar = (step - stretch.start) % stretch.bar_length
+  into_bar == 0 or 8 * into_bar >= ticks_per_quarter * steps_per_tick
 }
 
 pub fn Meter.new(ticks_per_quarter: TicksPerQuarter, signatures: [Signature]) -> Meter {
@@ -54,12 +55,14 @@ pub fn Meter.new(ticks_per_quarter: TicksPerQuarter, signatures: [Signature]) ->
   var stretches: List<Stretch> = [Stretch { start: 0, first_bar: 1, bar_length: whole_note }]
   in_order = signatures.sorted_by(each => each.tick)
   for at, signature in in_order {
-    invariant are_joined(stretches) and leave_no_sliver(stretches, ticks_per_quarter)
+    invariant are_joined(stretches)
+    invariant leave_no_sliver(stretches, ticks_per_quarter)
     invariant at == in_order.size
       or stretches[stretches.size - 1].start <= in_order[at].tick * steps_per_tick
 
     before = stretches[stretches.size - 1]
-    start = signature.tick * steps_per_tick
+    previous = if at == 0 { 0 } else { in_order[at - 1].tick }
+    start = before.end_for(signature.tick, previous, ticks_per_quarter)
     stretches.push(Stretch {
       start,
       first_bar: before.first_bar + (start - before.start).ceil_div(before.bar_length),
@@ -70,11 +73,28 @@ pub fn Meter.new(ticks_per_quarter: TicksPerQuarter, signatures: [Signature]) ->
   Meter { ticks_per_quarter, stretches }
 }
 
+// Returns the step from which a signature at `tick` takes over. That's a bar line, if it's less
+// than a 32nd note after one. `previous` is the tick of the signature that began this stretch.
+fn Stretch.end_for(self, tick: Tick, previous: Tick, ticks_per_quarter: TicksPerQuarter) -> Int {
+  proved require 0 <= @start <= tick * steps_per_tick and @bar_length > 0
+  claim @start <= result <= tick * steps_per_tick
+  claim can_end_at(self, result, ticks_per_quarter)
+
+  step = tick * steps_per_tick
+  line = step - (step - @start) % @bar_length
+  leeway = thirty_second(ticks_per_quarter)
+
+  // A late signature with tiny bars puts lines before its own tick. Those mustn't keep the next
+  // signature from coming to the same line as it did, and winning.
+  if line <= previous * steps_per_tick and step - @start < leeway { return @start }
+  if step - line < leeway { line } else { step }
+}
+
 // A note that starts less than a 32nd note before a bar line starts on it.
 pub fn Meter.first_bar(self, start: Tick) -> Int {
   claim 1 <= result <= 1 << 57
 
-  @bar_at(start * steps_per_tick + @thirty_second() - 1)
+  @bar_at(start * steps_per_tick + thirty_second(@ticks_per_quarter) - 1)
 }
 
 // A note that ends less than a 32nd note after a bar line ends on it, but it always sounds in the
@@ -83,14 +103,16 @@ pub fn Meter.sound(self, start: Tick, end: Tick) -> Sound {
   claim result.first_bar == @first_bar(start) and result.first_bar <= result.last_bar <= 1 << 57
 
   first_bar = @first_bar(start)
-  last_step = end * steps_per_tick - @thirty_second()
+  last_step = end * steps_per_tick - thirty_second(@ticks_per_quarter)
   Sound {
     first_bar,
     last_bar: if last_step < 0 { first_bar } else { max(first_bar, @bar_at(last_step)) },
   }
 }
 
-fn Meter.thirty_second(self) -> Int { @ticks_per_quarter * steps_per_tick / 8 }
+fn thirty_second(ticks_per_quarter: TicksPerQuarter) -> Int {
+  ticks_per_quarter * steps_per_tick / 8
+}
 
 pub proof fn Meter.bars_never_go_back(self, earlier: Tick, later: Tick) {
   require earlier <= later

@@ -35,7 +35,7 @@ test "a signature that loses its line leaves no bars behind, however short they'
 
 test "a late signature can come to the line that another began, but doesn't move that line on" {
   expect meter_of([(960, 4, 2), (1019, 1, 2)]).bars([960, 1440]) == [2, 3]
-  expect meter_of([(1, 4, 2), (59, 4, 2), (60, 4, 2)]).bars([0, 480]) == [2, 2]
+  expect meter_of([(1, 4, 2), (59, 4, 2), (60, 4, 2)]).bars([0, 480]) == [1, 2]
 }
 
 test "a signature that's on a bar line stays there, even after a very short bar" {
