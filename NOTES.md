@@ -80,6 +80,8 @@ None.
   several names is one link, too.
 - If a MIDI chord's top note is doubled by one that's just as long, the earlier is the melody. A
   melody note's bar is counted from its own start, and not from its chord's.
+- A release counts even if "all notes off" has ended the note that it was meant for, so it can end a
+  later note of that pitch. A controller's value doesn't matter, and 124 to 127 end no notes.
 - A MIDI note of no length is still a note. It's under a higher one only if that ends after it starts.
 - If several bar lines are less than a 32nd note away, a note starts on the last and ends on the first.
   A signature takes effect from the last that isn't after it. But the lines that a late signature
