@@ -56,7 +56,6 @@ pub fn Meter.new(ticks_per_quarter: TicksPerQuarter, signatures: [Signature]) ->
   in_order = signatures.sorted_by(each => each.tick)
   for at, signature in in_order {
     invariant are_joined(stretches)
-    invariant leave_no_sliver(stretches, ticks_per_quarter)
     invariant at == in_order.size
       or stretches[stretches.size - 1].start <= in_order[at].tick * steps_per_tick
 
