@@ -32,7 +32,8 @@ None.
   key, so they show the note that the passage starts on.
 - Only a chord's top note is searched, and in MIDI not even that if it's under a held note.
 - The list has one row for each cue. Pins aside, cues with as many slips are in order of title,
-  ignoring case. Accented letters come after z. Runs of the digits 0 to 9 are compared by their value,
+  ignoring case. An accented letter comes after z if it's one character. If its accent is a separate
+  character, it sorts with its plain letter. Runs of the digits 0 to 9 are compared by their value,
   and "Cue 02" comes just before "Cue 2".
 - Changing the melody or the forgiveness chooses the top row, even if a pin has put it above a better
   match.
