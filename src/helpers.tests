@@ -4,6 +4,12 @@ import ./library { Library }
 import ./pitch { Pitch }
 import ./query { Direction, Forgiveness, Height, Query }
 
+// The keys `cdefg` tap these pitches.
+pub const scale = "C4 D4 E4 F4 G4"
+
+// A note list that has just the scale.
+pub const dawn = "Horn: {scale}"
+
 pub fn pitches(names: Str) -> List<Pitch> {
   names.words().map(name => pitch.parse(name) else panic("{name} isn't a pitch"))
 }

@@ -4,6 +4,8 @@ import sockets { FakeSignals }
 import system { FakeDisk, FakeEnv, FakeLog, FakeStdin, FakeStdout }
 import unix { FakeTerminal }
 import extra/tui
+import ./helpers { dawn, scale }
+import ./key_codes { ctrl_c }
 import ./midi_files
 
 fn disk_with_cues() -> FakeDisk {
@@ -43,7 +45,7 @@ test "q quits, and the terminal is put back" {
 
 test "Ctrl-C isn't a success" {
   run_as_written()
-  Stdin.after(1s, "\x03")
+  Stdin.after(1s, ctrl_c)
   expect main() == 130
 }
 
@@ -181,7 +183,7 @@ test "each MIDI file that can't be used is reported, and the others are still se
   Fs.files["reel/Chase.MID"] = chase
   Fs.files["reel/cut.mid"] = copy chase[..chase.size - 1]
   Fs.files["reel/drums.mid"] =
-    midi_files.file([midi_files.track(midi_files.run(midi_files.scale, channel: 10))])
+    midi_files.file([midi_files.track(midi_files.run(scale, channel: 10))])
   Fs.files["reel/frames.mid"] = midi_files.header(1, 2, 0xe728) + chase[14..]
   Fs.files["reel/hello.mid"] = copy "hello".bytes
   Fs.files["reel/songs.mid"] = midi_files.header(2, 2, 480) + chase[14..]
@@ -218,8 +220,6 @@ test "a link with the wrong ending doesn't keep a cue from loading" {
   expect main() == 1 and last_screen().contains("2 cues")
   expect Log.lines == ["find-that-tune: cues/a.mid: it isn't a MIDI file"]
 }
-
-const dawn = "Horn: C4 D4 E4 F4 G4"
 
 test "a note list's ending counts in any case, and is left off its title" {
   run_as_written()

@@ -1,8 +1,9 @@
 import random
 import ./app { App }
+import ./helpers { scale }
 import ./library { Library }
 import ./marks
-import ./midi_files { controller, file, named, note, off, on, run, scale, signature, track }
+import ./midi_files { controller, file, named, note, off, on, run, signature, track }
 import ./pitch
 
 fn instruments(bytes: [u8]) -> List<Text> {

@@ -75,8 +75,6 @@ pub fn run(names: Str, from: Int = 0, length: Int = 480, channel: Int = 1) -> Li
   events
 }
 
-pub const scale = "C4 D4 E4 F4 G4"
-
 // A flute that quotes the scale up a tone, in bars 2 and 3.
 pub fn chase(division: Int = 480, name: List<Event> = named("Flute")) -> List<u8> {
   tempo = track([meta(0, 0x51, [7, 0xa1, 0x20])])

@@ -1,29 +1,13 @@
 // A Session runs the view with no terminal.
+import ./apps { long_keys, theme }
 import ./cue { Cue }
-import ./helpers
-import ./library { Library }
+import ./helpers { dawn }
+import ./key_codes {
+  backspace, ctrl_c, down, end, escape, home, keys_of, left, page_down, right, up, wheel_down,
+}
 import ./part { Chord, Part, Written }
 import ./passage { Key }
 import ./pitch { Pitch }
-
-const backspace = "\x7f"
-const escape = "\x1b"
-const up = "\x1b[A"
-const down = "\x1b[B"
-const right = "\x1b[C"
-const left = "\x1b[D"
-
-// These keys tap the theme, D4 G4 A4 Bb4 A4 F4 G4 D4 C4 D4.
-const theme = "dgab-afgdcd"
-
-fn new_app() -> App {
-  library = helpers.library_of([
-    "title: Vow\nCello: G2 | D3\nHorn @17: G3 | C4 D4 Eb4~ | Eb4 D4 Bb3 | C4 G3 F3 | G3",
-    "title: Ambush\nOboe: F5 E5 | C4 F4 G4 A4 | G4 F4 | C4 Db4 Bb3 C4 | G4 A4",
-    "title: Shop\nFlute: C5 F5 E5 C5 | B5 B5 C4",
-  ])
-  App.new(library, [])
-}
 
 // A terminal that can be resized between keys.
 data Window { session: ui.Session = ui.Session.new((80, 24)), state: App }
@@ -34,13 +18,21 @@ fn Window.after(edit self, keys: Str, size: (Int, Int)) -> tui.Frame {
   @session.render((edit provider) => with ui.View = edit provider { show(edit @state) })
 }
 
-fn frame_after(keys: Str, size: (Int, Int) = (80, 24), take state: App = new_app()) -> tui.Frame {
+fn frame_after(
+  keys: Str,
+  size: (Int, Int) = (80, 24),
+  take state: App = apps.three_cues(),
+) -> tui.Frame {
   var window = Window { state }
   window.after(keys, size)
 }
 
 // Returns the text on the screen after these keys are typed, with each run of spaces as one.
-fn screen_after(keys: Str, size: (Int, Int) = (80, 24), take state: App = new_app()) -> Text {
+fn screen_after(
+  keys: Str,
+  size: (Int, Int) = (80, 24),
+  take state: App = apps.three_cues(),
+) -> Text {
   frame_after(keys, size, state)
     .text()
     .lines()
@@ -90,28 +82,13 @@ test "both screens have the bars and the key of a match that begins and ends wit
   expect screen_after("{keys}\r").contains("Horn, bars 17-21: down a 5th (7 semitones)")
 }
 
-// Each of these keys taps a note, and `long_tune` has the same notes.
-const long_keys = "cdefgagfedcegbagecdfacbgfdefgedcdfegfabc"
-
-const long_tune = "C4 D4 E4 F4 G4 A4 G4 F4 E4 D4 C4 E4 G4 B4 A4 G4 E4 C4 D4 F4 "
-  + "A4 C5 B4 G4 F4 D4 E4 F4 G4 E4 D4 C4 D4 F4 E4 G4 F4 A4 B4 C5"
-
-// Its one cue is `long_tune`, with other notes at these positions.
-fn app_with_wrong_notes(positions: [Int]) -> App {
-  var notes = long_tune.words().list()
-  for at in positions { notes[at] = "F#5" }
-  App.new(helpers.library_of(["title: Saga\nHarp: {notes.join(" ")}"]), [])
-}
-
 test "a row that's too narrow for every mark leaves out notes that fit, and not the slip" {
-  expect screen_after(long_keys[..19], state: app_with_wrong_notes([16]))
-    .contains("│ Saga 1 slip ●●●●●●●●●●●…×●● Harp 1 same key │")
+  expect screen_after(long_keys[..19], state: apps.of_long_tune(wrong_at: [16]))
+    .contains("│ Z0 1 slip ●●●●●●●●●●●…×●● Harp 1 same key │")
 }
 
 test "a row shows four slips that are far apart, on a screen of any usual width" {
-  frame = frame_after("{right}{long_keys}", (each(50, 61, 80, 132, 200), 12), app_with_wrong_notes([
-    3, 14, 27, 39,
-  ]))
+  frame = frame_after("{right}{long_keys}", (each(50, 61, 80, 132, 200), 12), apps.of_long_tune())
   expect ui.highlighted_text(frame).count("×") == 4
 }
 
@@ -172,10 +149,10 @@ test "Enter draws both melodies, with the bars, the instrument, the key and ever
 
 test "an instrument's long name doesn't push the bars or the key off the screen" {
   name = "Symphonic Strings - Violins 1 Legato (con sordino)"
-  library = helpers.library_of(["{name} @120: C#3 | F#3 G#3 A3 | G#3 E3 F#3 | C#3 B2 C#3"])
-  expect screen_after("{theme}\r", state: App.new(library, []))
+  state = apps.of_texts(["{name} @120: C#3 | F#3 G#3 A3 | G#3 E3 F#3 | C#3 B2 C#3"])
+  expect screen_after("{theme}\r", state: state)
     .contains("│ Symphonic Strin…, bars 120-123: down a semitone and an octave (13 semitones) │")
-  expect screen_after("{theme}\r", (50, 12), App.new(library, []))
+  expect screen_after("{theme}\r", (50, 12), state)
     .contains("│ Symphonic Stri…, bars 120-123: down a semitone │")
 }
 
@@ -193,7 +170,7 @@ test "an opened match shows its bars and its key whole, whatever its instrument 
   })
 
   music = Cue { title: "Saga", file: "", parts: [Part.new(name.repeat(each(1, 20)), chords)] }
-  heading = screen_after("cc\r", (width, 12), App.new(Library.new([music]), [])).lines()[1]
+  heading = screen_after("cc\r", (width, 12), apps.of_cues([music])).lines()[1]
   key = Key.moved(Int(note.number()) - 60)
   expect [key.text(), key.short_text()].any(
     words => heading.ends_with("bars {bar}-{Int(bar) + 1}: {words} │")
@@ -210,7 +187,7 @@ test "ups and downs are drawn against the cue's pitches" {
 
 test "a forgiven up, down or same is drawn above, below or level with the tap before it" {
   (key, last_note, rows_down) = each(("u", "C4", -1), ("d", "G4", 1), ("s", "G4", 0))
-  state = App.new(helpers.library_of(["Harp: E4 E4 G4 C4 E4 E4 {last_note}"]), [])
+  state = apps.of_texts(["Harp: E4 E4 G4 C4 E4 E4 {last_note}"])
   lines = screen_after("\tsudus{key}\r", state: state).lines()
   before = lines.find_where(line => line.starts_with("│ E4")) else panic("E4 has no row")
   expect lines.find_where(line => line.contains("×") or line.contains("?")) == before + rows_down
@@ -228,7 +205,7 @@ test "a passage that's too wide scrolls, as far as its end" {
 }
 
 test "a long match opens with its slip in view, and scrolls from there" {
-  state = app_with_wrong_notes([16])
+  state = apps.of_long_tune(wrong_at: [16])
   opened = "{long_keys[..19]}\r"
   expect screen_after(opened, state: state).contains("""
     │ ◀ 3 more 2 more ▶ │
@@ -241,14 +218,14 @@ test "a long match opens with its slip in view, and scrolls from there" {
 }
 
 test "slips that are out of view are marked at the sides" {
-  expect screen_after("{right}{long_keys}\r{right}", state: app_with_wrong_notes([3, 14, 27, 39]))
+  expect screen_after("{right}{long_keys}\r{right}", state: apps.of_long_tune())
     .contains("│ ◀ 4 more × ×× 22 more ▶ │")
 }
 
 test "every slip is marked below the chart, however far it's scrolled" {
   keys = "{right}{long_keys}\r{each(left.repeat(3), "", right.repeat(12), right.repeat(30))}"
   size = each((50, 12), (80, 24), (132, 40))
-  lines = screen_after(keys, size, app_with_wrong_notes([3, 14, 27, 39])).lines()
+  lines = screen_after(keys, size, apps.of_long_tune()).lines()
   names_row = lines.find_where(line => line.starts_with("│ Cue")) else panic("there's no chart")
   expect lines[names_row - 1].count("×") + lines[names_row + 2].count("×") == 4
 }
@@ -282,11 +259,8 @@ test "no keys make it panic, on a screen of any size" (choices: List<u8>, column
   expect frame_after("{keys}\r", (width, height)).columns == width
 }
 
-// Its one cue has this note list.
-fn app_of(notes: Str) -> App { App.new(helpers.library_of(["title: Saga\n{notes}"]), []) }
-
 test "three silent bars end a phrase, and the taps beyond it are missing" {
-  state = app_of(
+  state = apps.of_notes(
     each(
       "Flute: C4 D4 E4\nFlute @5: F4 G4",
       "Flute: C4 D4 E4 | r | | r | F4 G4",
@@ -299,7 +273,7 @@ test "three silent bars end a phrase, and the taps beyond it are missing" {
 }
 
 test "a later phrase is drawn with its own notes, after those that lead up to it" {
-  state = app_of("Flute: C4 D4\nFlute @5: E4 F4 G4")
+  state = apps.of_notes("Flute: C4 D4\nFlute @5: E4 F4 G4")
   expect screen_after("{right}defg\r", state: state).contains("""
     │ Cue C4 D4 E4 F4 G4 │
     │ You D4 E4 F4 G4 │
@@ -313,7 +287,7 @@ test "two silent bars don't end a phrase, and nor do bars that a tied note sound
     ("Flute: C4 D4 E4~ | E4~ | E4~ | E4 | F4 G4", "1-5"),
     ("Flute: C4 D4 E4~ | E4 | r | r | F4 G4", "1-5"),
   )
-  expect screen_after("cdefg\r", state: app_of(notes))
+  expect screen_after("cdefg\r", state: apps.of_notes(notes))
     .contains("│ Flute, bars {bars}: same key │\n│ Passage 1 of 1: exact │")
 }
 
@@ -324,19 +298,19 @@ test "a double bar line adds no bar, but two with a space between them do" {
     ("Flute: G4 G4 | | C4 D4 E4 F4 G4", "bar 3"),
     ("Flute: C4 D4 E4~ || E4 F4 G4", "bars 1-2"),
   )
-  expect screen_after("cdefg\r", state: app_of(notes))
+  expect screen_after("cdefg\r", state: apps.of_notes(notes))
     .contains("│ Flute, {bars}: same key │\n│ Passage 1 of 1: exact │")
 }
 
 test "names that differ only in case are one instrument, shown as it's first written" {
-  state = app_of("Horn: G3 G3 | C4 D4 E4\nhorn: F4 G4")
+  state = apps.of_notes("Horn: G3 G3 | C4 D4 E4\nhorn: F4 G4")
   expect screen_after("", state: state).contains("│ Saga Horn │")
   expect screen_after("cdefg\r", state: state)
     .contains("│ Horn, bars 2-3: same key │\n│ Passage 1 of 1: exact │")
 }
 
 test "a terminal that's too small says so, and takes no notes until it's enlarged" {
-  var window = Window { state: App.new(helpers.demo_library(), []) }
+  var window = Window { state: apps.demo() }
   _ = window.after("cdefg", (80, 24))
   small = each((49, 24), (80, 11))
   expect window.after("", small).text().trim() == "Needs 50 by 12"
@@ -346,18 +320,10 @@ test "a terminal that's too small says so, and takes no notes until it's enlarge
 }
 
 test "q and Ctrl-C still quit on a terminal that's too small" {
-  var window = Window { state: new_app() }
+  var window = Window { state: apps.three_cues() }
   _ = window.after(each("", "{theme}\r"), (80, 24))
-  _ = window.after(each("q", "\x03"), (each(1, 49), each(1, 24)))
+  _ = window.after(each("q", ctrl_c), (each(1, 49), each(1, 24)))
   expect window.session.has_quit()
-}
-
-// Its list is long enough to scroll. Every cue is `long_tune` with four wrong notes, from this bar.
-fn app_with_many_cues(count: Size, bar: u32) -> App {
-  var notes = long_tune.words().list()
-  for at in [3, 14, 27, 39] { notes[at] = "F#5" }
-  texts = List.filled_by(count, at => "title: Z{at}\nHarp @{bar}: {notes.join(" ")}")
-  App.new(helpers.library_of(texts.map(text => text[..])), [])
 }
 
 type Rows = Int where 1 <= it <= 40
@@ -368,7 +334,7 @@ test "a terminal of any size shows a row's title, bar and every slip, or else ju
   rows: Rows,
   bar: u32,
 ) {
-  frame = frame_after("{right}{long_keys}", (columns, rows), app_with_many_cues(each(1, 40), bar))
+  frame = frame_after("{right}{long_keys}", (columns, rows), apps.of_long_tune(each(1, 40), bar))
   if columns < 50 or rows < 12 {
     expect frame.text().trim() == "Needs 50 by 12".first_bytes(columns).trim()
   } else {
@@ -377,39 +343,13 @@ test "a terminal of any size shows a row's title, bar and every slip, or else ju
   }
 }
 
-const page_down = "\x1b[6~"
-const wheel_down = "\x1b[<65;5;8M"
-const click = "\x1b[<0;5;9M\x1b[<0;5;9m"
-
-fn keys_of(choices: [u8]) -> Text {
-  all_keys = [
-    "a",
-    "#",
-    "n",
-    "u",
-    " ",
-    "\t",
-    "\r",
-    backspace,
-    left,
-    right,
-    up,
-    up,
-    down,
-    page_down,
-    wheel_down,
-    click,
-  ]
-  choices.first_items(12).map(choice => all_keys[choice % all_keys.size]).join("")
-}
-
 test "enlarging the terminal brings the screen back as it was, whatever was pressed meanwhile" (
   before: List<u8>,
   meanwhile: List<u8>,
   columns: Columns,
   rows: Rows,
 ) {
-  var window = Window { state: app_with_many_cues(60, 1) }
+  var window = Window { state: apps.of_long_tune(cues: 60) }
   frame = window.after("{each("", "cd")}{keys_of(before)}", (80, 24))
   small = if columns < 50 { (columns, rows) } else { (columns, 1 + rows % 11) }
   _ = window.after("", small)
@@ -420,7 +360,7 @@ test "enlarging the terminal brings the screen back as it was, whatever was pres
 }
 
 test "a list that was scrolled is in the same place when the terminal is enlarged" {
-  var window = Window { state: app_with_many_cues(60, 1) }
+  var window = Window { state: apps.of_long_tune(cues: 60) }
   keys = each("{down}{page_down}{up}", "{down.repeat(40)}{up.repeat(5)}", wheel_down.repeat(9))
   frame = window.after("{each("", "cd")}{keys}", (80, 24))
   _ = window.after("", each((1, 1), (49, 40), (80, 11)))
@@ -428,7 +368,7 @@ test "a list that was scrolled is in the same place when the terminal is enlarge
 }
 
 test "the chosen cue is in view when the terminal is enlarged to less than it was" {
-  var window = Window { state: app_with_many_cues(60, 1) }
+  var window = Window { state: apps.of_long_tune(cues: 60) }
   _ = window.after("cd{down.repeat(40)}", (80, 24))
   _ = window.after("", (80, 11))
   expect ui.highlighted_text(window.after("", (80, 12))).contains("Z40 ")
@@ -436,14 +376,13 @@ test "the chosen cue is in view when the terminal is enlarged to less than it wa
 
 test "a long bar number leaves a narrow row room for its slips" {
   bar = each(u32(999), 999_999, 1_000_000, 99_999_999, 4_294_967_295)
-  frame = frame_after("{right}{long_keys}", (each(50..56), 12), app_with_many_cues(40, bar))
+  frame = frame_after("{right}{long_keys}", (each(50..56), 12), apps.of_long_tune(40, bar))
   row = ui.highlighted_text(frame)
   expect row.count("×") == 4 and row.contains(" {bar} ")
 }
 
 test "the longest bar number leaves the narrowest row some of its title" {
-  frame =
-    frame_after("{right}{long_keys}", (50, 12), app_with_many_cues(each(1, 40), 1_000_000_000))
+  frame = frame_after("{right}{long_keys}", (50, 12), apps.of_long_tune(each(1, 40), 1_000_000_000))
   expect ui.highlighted_text(frame).starts_with("Z0 4 slips ×××× … 1000000000 same key")
 }
 
@@ -457,7 +396,7 @@ fn chart_bars(screen: Str) -> List<Int> {
 }
 
 test "a long bar number isn't cut short by the next bar of the chart" {
-  state = app_of("Flute @9999: C4 | D4 | E4 | F4 | G4 | A4 | B4")
+  state = apps.of_notes("Flute @9999: C4 | D4 | E4 | F4 | G4 | A4 | B4")
   expect chart_bars(screen_after("cdefgab\r", (50, 12), state))[..3] == [9999, 10000, 10001]
 }
 
@@ -478,9 +417,9 @@ test "the chart has the cue's own number for each bar in view" (
     chords.push(Chord { bar, notes: [Written { pitch: note, is_tied: false }] })
   }
 
-  library = Library.new([Cue { title: "Saga", file: "", parts: [Part.new("Flute", chords)] }])
+  state = apps.of_cues([Cue { title: "Saga", file: "", parts: [Part.new("Flute", chords)] }])
   keys = "{right}{each("def", "defgabcde")}\r{right.repeat(scroll % 8)}"
-  screen = screen_after(keys, (width, 24), App.new(library, []))
+  screen = screen_after(keys, (width, 24), state)
   if screen.contains("No cue fits") { return }
   names =
     screen.lines().first_where(line => line.starts_with("│ Cue")) else panic("there's no chart")
@@ -491,35 +430,27 @@ test "the chart has the cue's own number for each bar in view" (
 
 test "a tap that fits is drawn on the cue's own note, however many octaves away that is" {
   names = each("G2 A2 B2 C3 D3", "G5 A5 B5 C6 D6", "C0 D0 E0 F0 G0")
-  screen = screen_after("cdefg{each("", "\t")}\r", (80, 30), app_of("Cello: {names}"))
+  screen = screen_after("cdefg{each("", "\t")}\r", (80, 30), apps.of_notes("Cello: {names}"))
   expect screen.lines().filter(line => line.contains("━●━")).map(line => line[4..6])
     == names.words().list().reversed()
 }
 
 test "the chart has no number for a bar in which no note is struck" {
-  state = app_of("Flute: C4 D4 E4~ | E4 | F4 G4")
+  state = apps.of_notes("Flute: C4 D4 E4~ | E4 | F4 G4")
   expect chart_bars(screen_after("cdefg\r", state: state)) == [1, 3]
 }
 
-fn app_of_files(files: [(Str, Str)]) -> App {
-  App.new(Library.new(files.map(((name, notes)) => cue.parse(notes, name))), [])
-}
-
 test "an opened match names its own file, when an earlier cue isn't listed" {
-  state = app_of_files([("a.notes", "Flute: C4 C4"), ("b.notes", "Flute: C4 D4 E4 F4 G4")])
+  state = apps.of_files([("a.notes", "Flute: C4 C4"), ("b.notes", "Flute: C4 D4 E4 F4 G4")])
   expect screen_after("{left}cdefg\r", state: state).contains("exact b.notes │")
 }
 
 test "each opened match names its own file, when they're ranked out of the titles' order" {
-  state = app_of_files([("a.notes", "Flute: C4 D4 E4 F4 A4"), ("b.notes", "Flute: C4 D4 E4 F4 G4")])
+  state =
+    apps.of_files([("a.notes", "Flute: C4 D4 E4 F4 A4"), ("b.notes", "Flute: C4 D4 E4 F4 G4")])
   expect screen_after("cdefg\r", state: state).contains("exact b.notes │")
   expect screen_after("cdefg\r{down}", state: state).contains("1 wrong a.notes │")
 }
-
-const home = "\x1b[H"
-const end = "\x1b[F"
-
-fn demo_app() -> App { App.new(helpers.demo_library(), []) }
 
 // Returns the first cell of a row. Two spaces end it, as does the Fit column.
 fn title_in(row: Str) -> Text {
@@ -536,7 +467,7 @@ fn chosen_title(frame: tui.Frame) -> Text { title_in(ui.highlighted_text(frame))
 const pin_title_screen = "{theme}{down}{down} "
 
 test "Space lifts a cue to the top, and chooses the one that was below it" {
-  frame = frame_after(pin_title_screen, (120, 24), demo_app())
+  frame = frame_after(pin_title_screen, (120, 24), apps.demo())
   expect titles(frame) == [
     "* Title Screen",
     "Farewell at the Pier",
@@ -551,17 +482,17 @@ test "Space lifts a cue to the top, and chooses the one that was below it" {
 
 test "opened matches follow the list's new order, and Space does nothing in one" {
   opened = "{pin_title_screen}\r"
-  expect screen_after(opened, state: demo_app()).contains("A Mother's Lullaby (match 4 of 6)")
-  expect screen_after("{opened}{up}", state: demo_app()).contains("Mira's Theme (match 3 of 6)")
-  expect screen_after("{opened}{up.repeat(3)}", state: demo_app())
+  expect screen_after(opened, state: apps.demo()).contains("A Mother's Lullaby (match 4 of 6)")
+  expect screen_after("{opened}{up}", state: apps.demo()).contains("Mira's Theme (match 3 of 6)")
+  expect screen_after("{opened}{up.repeat(3)}", state: apps.demo())
     .contains("╭ Title Screen (match 1 of 6)")
   then = each("", escape)
-  expect screen_after("{opened}{up} {then}", state: demo_app())
-    == screen_after("{opened}{up}{then}", state: demo_app())
+  expect screen_after("{opened}{up} {then}", state: apps.demo())
+    == screen_after("{opened}{up}{then}", state: apps.demo())
 }
 
 test "pinned cues keep their usual order, and Space takes a pin off" {
-  var window = Window { state: demo_app() }
+  var window = Window { state: apps.demo() }
   both = window.after("{pin_title_screen}{up} ", (120, 24))
   expect titles(both)[..3] == ["* Mira's Theme", "* Title Screen", "Farewell at the Pier"]
   one = window.after("{home} ", (120, 24))
@@ -570,7 +501,7 @@ test "pinned cues keep their usual order, and Space takes a pin off" {
 }
 
 test "a pin from before the first tap lasts through a melody, Tab and Escape" {
-  var window = Window { state: demo_app() }
+  var window = Window { state: apps.demo() }
   frame = window.after("{end}{up} ", (80, 24))
   expect titles(frame)[0] == "* Title Screen" and titles(frame).size == 12
   expect chosen_title(frame) == "Victory Fanfare"
@@ -580,12 +511,12 @@ test "a pin from before the first tap lasts through a melody, Tab and Escape" {
 }
 
 test "Space pins among ups and downs too" {
-  frame = frame_after("\tuuudduddu{down} ", state: demo_app())
-  expect titles(frame)[0] == "* {titles(frame_after("\tuuudduddu", state: demo_app()))[1]}"
+  frame = frame_after("\tuuudduddu{down} ", state: apps.demo())
+  expect titles(frame)[0] == "* {titles(frame_after("\tuuudduddu", state: apps.demo()))[1]}"
 }
 
 test "the last cue stays chosen when it's pinned, and the chosen row is always in view" {
-  var window = Window { state: demo_app() }
+  var window = Window { state: apps.demo() }
   pinned = window.after("{end} ", (50, 12))
   expect titles(pinned)[0] == "* Victory Fanfare" and chosen_title(pinned) == "* Victory Fanfare"
   expect chosen_title(window.after(" ", (50, 12))) == "A Mother's Lullaby"
@@ -599,7 +530,7 @@ const trees = [
 ]
 
 test "a pinned cue keeps its slips, isn't listed while it doesn't fit, and comes back pinned" {
-  var window = Window { state: App.new(helpers.library_of(trees), []) }
+  var window = Window { state: apps.of_texts(trees) }
   expect titles(window.after("cdefga{end} ", (80, 24))) == ["* Cedar", "Ash", "Birch"]
   expect screen_after("", state: window.state)
     .contains("│ * Cedar 2 slips ●×●●●× Horn 1 same key │")
@@ -609,7 +540,7 @@ test "a pinned cue keeps its slips, isn't listed while it doesn't fit, and comes
 }
 
 test "a pinned approximate match stays below the exact ones" {
-  frame = frame_after("{theme}{end} ", (120, 24), demo_app())
+  frame = frame_after("{theme}{end} ", (120, 24), apps.demo())
   expect titles(frame) == [
     "Farewell at the Pier",
     "Mira's Theme",
@@ -622,7 +553,7 @@ test "a pinned approximate match stays below the exact ones" {
 }
 
 test "a pin is on one cue, and not on another with the same title" {
-  state = app_of_files([
+  state = apps.of_files([
     ("a.notes", "title: Dawn\nHorn: C4 D4 E4"),
     ("b.notes", "title: Dawn\nOboe: C4 D4 E4"),
   ])
@@ -642,7 +573,7 @@ test "the line of keys has Space, and fits 80 columns" {
 
 test "a pinned row has its star however narrow the list is, and only its title gives way" {
   bar = each(u32(1), 999_999, 1_000_000, 99_999_999, 999_999_999, 4_294_967_295)
-  state = app_with_many_cues(each(1, 40), bar)
+  state = apps.of_long_tune(each(1, 40), bar)
   size = (each(50..56), 12)
   plain = ui.highlighted_text(frame_after("{right}{long_keys}", size, state))
   pinned = ui.highlighted_text(frame_after("{right}{long_keys} {home}", size, state))
@@ -652,7 +583,7 @@ test "a pinned row has its star however narrow the list is, and only its title g
 }
 
 test "a long title is cut short after its star" {
-  state = App.new(helpers.library_of(["title: {"Saga ".repeat(30)}\nHarp: C4 D4"]), [])
+  state = apps.of_texts(["title: {"Saga ".repeat(30)}\nHarp: C4 D4"])
   expect chosen_title(frame_after(" ", (50, 12), state)).starts_with("* Saga Saga")
   expect screen_after(" cd", (50, 12), state).contains("│ * Sa… exact ●● Harp 1 same key │")
 }
@@ -662,7 +593,7 @@ test "the highlighted row is the chosen cue's, and opens it, after any keys and 
   width: Width,
   rows: Rows,
 ) {
-  var window = Window { state: app_with_many_cues(60, 1) }
+  var window = Window { state: apps.of_long_tune(cues: 60) }
   size = (width, 11 + rows)
   _ = window.after(each("", "cd"), size)
   for keys in moves.first_items(5) {
@@ -678,12 +609,11 @@ test "the highlighted row is the chosen cue's, and opens it, after any keys and 
   }
 }
 
-const scale = "Horn: C4 D4 E4 F4 G4"
-
 test "the list's screen has the chosen cue's whole title" {
   (intro, repeat) = ("MUS_Ch03_Forest_Battle_Intro", "MUS_Ch03_Forest_Battle_Loop")
-  library = Library.new([intro, repeat].map(title => cue.parse(scale, "{title}.notes")))
-  var window = Window { state: App.new(library, List.filled(each(0, 1), "a.mid: it's damaged")) }
+  files = [intro, repeat].map(title => "{title}.notes")
+  problems: List<Text> = List.filled(each(0, 1), "a.mid: it's damaged")
+  var window = Window { state: apps.of_files(files.map(file => (file[..], dawn)), problems) }
   size = each((80, 24), (50, 12))
   first = window.after("cdefg", size)
   expect first.text().contains(intro) and not first.text().contains(repeat)
@@ -696,7 +626,8 @@ test "the list's screen has the chosen cue's whole title" {
 test "an opened match keeps the end of a long path" {
   exports = "Projects/Lantern/Audio/Music/Chapter_03/Forest/Exports"
   files = ["approved", "rejected"].map(folder => "{exports}/{folder}/Chase.mid")
-  state = App.new(Library.new(files.map(file => cue.parse("title: Chase\n{scale}", file))), [])
+  notes = "title: Chase\n{dawn}"
+  state = apps.of_files(files.map(file => (file[..], notes[..])))
   (keys, folder) = each(("", "approved"), (down, "rejected"))
   row = screen_after("cdefg\r{keys}", each((80, 24), (50, 12)), state).lines()[2]
   expect row.starts_with("│ Passage 1 of 1: exact …") and row.ends_with("/{folder}/Chase.mid │")
@@ -735,11 +666,6 @@ fn Name.expect_shown(self, shown: Str, room: Int) -> Text? {
   start
 }
 
-fn app_of_names(titles: [Name], file: Str = "") -> App {
-  cues = titles.map(title => Cue { ..cue.parse(scale, file), title: title.text() })
-  App.new(Library.new(cues), ["a.mid: it's damaged"])
-}
-
 test "any chosen title is shown whole, or else loses only its middle" (
   first: Name,
   others: List<Name>,
@@ -748,7 +674,7 @@ test "any chosen title is shown whole, or else loses only its middle" (
   rows: Rows,
 ) {
   titles = [first] + others.first_items(5)
-  var window = Window { state: app_of_names(titles) }
+  var window = Window { state: apps.of_titles(titles.map(title => title.text())) }
   frame = window.after("{each("", "cd")}{keys_of(keys)}", (width, 11 + rows))
   if window.state.opened() is not none { return }
   chosen = window.state.rows.get(window.state.selected) else return
@@ -767,7 +693,7 @@ test "any path in an opened match is shown whole, or else loses only its beginni
   path: Name,
   width: Width,
 ) {
-  row = screen_after("cdefg\r", (width, 12), app_of_names([path], path.text())).lines()[2]
+  row = screen_after("cdefg\r", (width, 12), apps.of_titles([path.text()], path.text())).lines()[2]
   shown = row.trim_prefix("│ Passage 1 of 1: exact ").trim_suffix(" │")
   start = path.expect_shown(shown, width - "| Passage 1 of 1: exact   |".size)
   expect start is none or start == ""
