@@ -3,6 +3,7 @@ import ./cue
 import ./library { Library }
 import ./pitch { Pitch }
 import ./query { Direction, Forgiveness, Height, Query }
+import ./tapping { Tap }
 
 // The keys `cdefg` tap these pitches.
 pub const scale = "C4 D4 E4 F4 G4"
@@ -12,6 +13,11 @@ pub const dawn = "Horn: {scale}"
 
 pub fn pitches(names: Str) -> List<Pitch> {
   names.words().map(name => pitch.parse(name) else panic("{name} isn't a pitch"))
+}
+
+// Returns the taps for the natural notes that these letters name.
+pub fn taps_of(letters: Str) -> List<Tap> {
+  letters.chars.map(char => Tap.letter(pitch.parse_letter(char) else panic("{char} isn't a note")))
 }
 
 pub fn line_of(names: Str) -> List<Height> { query.heights(pitches(names)) }

@@ -7,6 +7,7 @@ import extra/tui
 import ./helpers { dawn, scale }
 import ./key_codes { ctrl_c }
 import ./midi_files
+import ./screens
 
 fn disk_with_cues() -> FakeDisk {
   var disk = FakeDisk.new()
@@ -28,10 +29,17 @@ with Env = FakeEnv { vars: Map(), arguments: ["cues"] },
   Terminal = FakeTerminal.new()
 
 // Returns what the terminal showed just before the program left the full screen.
-fn last_screen() -> Text {
+fn last_frame() -> tui.Frame {
   var pane = tui.Pane.new(80, 24, 0)
   _ = pane.push(Stdout.out.cut_bytes("\x1b[?1049l").0)
-  pane.frame(0).text()
+  pane.frame(0)
+}
+
+fn last_screen() -> Text { last_frame().text() }
+
+// Returns the words of each of the list's first rows.
+fn rows(count: Size) -> List<Text> {
+  screens.list_rows(last_frame())[..count].map(row => row.words().list().join(" "))
 }
 
 test "q quits, and the terminal is put back" {
@@ -118,8 +126,7 @@ test "titles are in order of their numbers, and files with no notes aren't among
   Stdin.after(1s, each("", "cdefg"))
   Stdin.after(2s, "q")
   expect main() == 1 and last_screen().contains("2 files weren't loaded")
-  expect last_screen().lines()[6..10].map(row => row.trim_prefix("│ ").cut_text("  ").0)
-    == ["1M2", "1M10", "Cue 2", "Cue 10"]
+  expect screens.titles(last_frame()) == ["1M2", "1M10", "Cue 2", "Cue 10"]
   expect Log.lines == [
     "find-that-tune: reel/empty.notes: it has no notes",
     "find-that-tune: reel/tacet.notes: it has no notes",
@@ -145,11 +152,6 @@ test "an empty folder has no cue" {
   Env.arguments = ["empty"]
   expect main() == 1 and Stdout.out.is_empty()
   expect Log.lines == ["find-that-tune: no cue was loaded"]
-}
-
-// Returns the words of each row of the list.
-fn rows(count: Size) -> List<Text> {
-  last_screen().lines()[6..6 + count].map(row => row.replace("│", "").words().list().join(" "))
 }
 
 fn add_chase_and_dawn(division: Int) {

@@ -4,7 +4,6 @@ import ./helpers { scale }
 import ./library { Library }
 import ./marks
 import ./midi_files { controller, file, named, note, off, on, run, signature, track }
-import ./pitch
 
 fn instruments(bytes: [u8]) -> List<Text> {
   parse(bytes, "", "").parts.map(each => each.instrument)
@@ -14,10 +13,7 @@ fn instruments(bytes: [u8]) -> List<Text> {
 fn row(bytes: [u8], letters: Str = "cdefg", forgive_more: Int = 0) -> Text {
   var state = App.new(Library.new([parse(bytes, "", "")]), [])
   state.forgive_more(forgive_more)
-  for char in letters.chars {
-    state.tap(:letter(pitch.parse_letter(char) else panic("{char} isn't a note")))
-  }
-
+  for tap in helpers.taps_of(letters) { state.tap(tap) }
   place = state.passage(state.matches.first() else return "not listed")
   "{place.columns.map(column => marks.symbol(column.mark)).join("")} {place.bars_text()}"
 }

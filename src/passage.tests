@@ -4,10 +4,7 @@ import ./query { Query }
 // Taps the natural notes that these letters name, or else their ups and downs.
 fn tapping_of(letters: Str, is_shape: Bool = false) -> Tapping {
   var tapped = Tapping.new()
-  for char in letters.chars {
-    tapped.apply(:letter(pitch.parse_letter(char) else panic("{char} isn't a note")))
-  }
-
+  for tap in helpers.taps_of(letters) { tapped.apply(tap) }
   if is_shape { tapped.apply(:switch_mode) }
   tapped
 }

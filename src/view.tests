@@ -1,4 +1,3 @@
-// A Session runs the view with no terminal.
 import ./apps { long_keys, theme }
 import ./cue { Cue }
 import ./helpers { dawn }
@@ -8,37 +7,7 @@ import ./key_codes {
 import ./part { Chord, Part, Written }
 import ./passage { Key }
 import ./pitch { Pitch }
-
-// A terminal that can be resized between keys.
-data Window { session: ui.Session = ui.Session.new((80, 24)), state: App }
-
-fn Window.after(edit self, keys: Str, size: (Int, Int)) -> tui.Frame {
-  @session.resize(size)
-  @session.send_keys(keys)
-  @session.render((edit provider) => with ui.View = edit provider { show(edit @state) })
-}
-
-fn frame_after(
-  keys: Str,
-  size: (Int, Int) = (80, 24),
-  take state: App = apps.three_cues(),
-) -> tui.Frame {
-  var window = Window { state }
-  window.after(keys, size)
-}
-
-// Returns the text on the screen after these keys are typed, with each run of spaces as one.
-fn screen_after(
-  keys: Str,
-  size: (Int, Int) = (80, 24),
-  take state: App = apps.three_cues(),
-) -> Text {
-  frame_after(keys, size, state)
-    .text()
-    .lines()
-    .map(line => line.words().list().join(" "))
-    .join("\n")
-}
+import ./screens { Rows, Width, Window, chosen_title, frame_after, screen_after, titles }
 
 test "letters are notes, and other keys change the last one" {
   expect screen_after("cg'f#b-,A").contains("C4 G4 F#4 Bb3 A3 ")
@@ -67,6 +36,24 @@ test "the list starts with every cue, and narrows as notes are tapped" {
   expect screen_after("dga").contains("3 of 3 cues: 2 exact, 1 approximate")
   expect screen_after(theme).contains("2 of 3 cues: 1 exact, 1 approximate")
   expect screen_after("{theme}cccc").contains("No cue fits")
+}
+
+test "the melody is above the list, and the chosen title and the keys are below it" {
+  expect frame_after(theme, (80, 13)).text().trim_end() == """
+    ╭ Your melody, as pitches (Tab for ups and downs) ─────────────────────────────╮
+    │ D4 G4 A4 Bb4 A4 F4 G4 D4 C4 D4 _                                             │
+    │ a-g note, then: # sharp   - flat   ' octave up   , octave down               │
+    ╰──────────────────────────────────────────────────────────────────────────────╯
+    ╭ 2 of 3 cues: 1 exact, 1 approximate ─────────────────────────────────────────╮
+    │ Cue                Fit     Notes           Instrument  Bar Key               │
+    │ Vow                exact   ●●●●●●●●●●      Horn         17 down a 5th        │
+    │ Ambush             3 slips ●●●×●?●●+●●     Oboe          2 down a tone       │
+    │                                                                              │
+    │ Forgiving a few slips               ● fits  × wrong  ? missing  + ornament   │
+    ╰──────────────────────────────────────────────────────────────────────────────╯
+    Vow
+    ↑↓ choose  Enter open  Space pin  ←→ forgive  Backspace undo  Esc clear  q quit
+    """
 }
 
 test "a row has the match's marks, instrument, bar and key" {
@@ -155,8 +142,6 @@ test "an instrument's long name doesn't push the bars or the key off the screen"
   expect screen_after("{theme}\r", (50, 12), state)
     .contains("│ Symphonic Stri…, bars 120-123: down a semitone │")
 }
-
-type Width = Int where 50 <= it <= 140
 
 test "an opened match shows its bars and its key whole, whatever its instrument and the width" (
   name: Text,
@@ -326,7 +311,6 @@ test "q and Ctrl-C still quit on a terminal that's too small" {
   expect window.session.has_quit()
 }
 
-type Rows = Int where 1 <= it <= 40
 type Columns = Int where 1 <= it <= 100
 
 test "a terminal of any size shows a row's title, bar and every slip, or else just what it needs" (
@@ -451,18 +435,6 @@ test "each opened match names its own file, when they're ranked out of the title
   expect screen_after("cdefg\r", state: state).contains("exact b.notes │")
   expect screen_after("cdefg\r{down}", state: state).contains("1 wrong a.notes │")
 }
-
-// Returns the first cell of a row. Two spaces end it, as does the Fit column.
-fn title_in(row: Str) -> Text {
-  row.trim_prefix("│").trim().cut_text("  ").0.cut_text(" exact").0
-}
-
-// Returns the titles that are in view, each with its star if it has one.
-fn titles(frame: tui.Frame) -> List<Text> {
-  frame.text().lines()[6..frame.rows - 4].map(title_in).filter(title => title != "│")
-}
-
-fn chosen_title(frame: tui.Frame) -> Text { title_in(ui.highlighted_text(frame)) }
 
 const pin_title_screen = "{theme}{down}{down} "
 
