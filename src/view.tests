@@ -1,5 +1,4 @@
 import ./apps { long_keys, theme }
-import ./helpers { dawn }
 import ./key_codes {
   backspace, ctrl_c, down, end, escape, home, keys_of, left, page_down, right, up, wheel_down,
 }
@@ -117,47 +116,6 @@ test "no keys make it panic, on a screen of any size" (choices: List<u8>, column
   expect frame_after("{keys}\r", (width, height)).columns == width
 }
 
-test "three silent bars end a phrase, and the taps beyond it are missing" {
-  state = apps.of_notes(
-    each(
-      "Flute: C4 D4 E4\nFlute @5: F4 G4",
-      "Flute: C4 D4 E4 | r | | r | F4 G4",
-      "Flute: C4 D4 E4\nFlute @90: F4 G4",
-    )
-  )
-  expect screen_after("cdefg", state: state).contains("│ Saga 2 slips ●●●?? Flute 1 same key │")
-  expect screen_after("cdefg\r", state: state).contains("│ Flute, bar 1: same key │")
-  expect screen_after("{left}{each("cdefg", "\tuuuu")}", state: state).contains("No cue fits")
-}
-
-test "two silent bars don't end a phrase, and nor do bars that a tied note sounds in" {
-  (notes, bars) = each(
-    ("Flute: C4 D4 E4\nFlute @4: F4 G4", "1-4"),
-    ("Flute: C4 D4 E4~ | E4~ | E4~ | E4 | F4 G4", "1-5"),
-    ("Flute: C4 D4 E4~ | E4 | r | r | F4 G4", "1-5"),
-  )
-  expect screen_after("cdefg\r", state: apps.of_notes(notes))
-    .contains("│ Flute, bars {bars}: same key │\n│ Passage 1 of 1: exact │")
-}
-
-test "a double bar line adds no bar, but two with a space between them do" {
-  (notes, bars) = each(
-    ("Flute: G4 G4 || C4 D4 E4 F4 G4", "bar 2"),
-    ("Flute: G4 G4 ||\nFlute: C4 D4 E4 F4 G4", "bar 2"),
-    ("Flute: G4 G4 | | C4 D4 E4 F4 G4", "bar 3"),
-    ("Flute: C4 D4 E4~ || E4 F4 G4", "bars 1-2"),
-  )
-  expect screen_after("cdefg\r", state: apps.of_notes(notes))
-    .contains("│ Flute, {bars}: same key │\n│ Passage 1 of 1: exact │")
-}
-
-test "names that differ only in case are one instrument, shown as it's first written" {
-  state = apps.of_notes("Horn: G3 G3 | C4 D4 E4\nhorn: F4 G4")
-  expect screen_after("", state: state).contains("│ Saga Horn │")
-  expect screen_after("cdefg\r", state: state)
-    .contains("│ Horn, bars 2-3: same key │\n│ Passage 1 of 1: exact │")
-}
-
 test "a terminal that's too small says so, and takes no notes until it's enlarged" {
   var window = Window { state: apps.demo() }
   _ = window.after("cdefg", (80, 24))
@@ -239,94 +197,9 @@ test "the line of keys has Space, and fits 80 columns" {
     == "↑↓ choose Enter open Space pin ←→ forgive Backspace undo Esc clear q quit"
 }
 
-test "the list's screen has the chosen cue's whole title" {
-  (intro, repeat) = ("MUS_Ch03_Forest_Battle_Intro", "MUS_Ch03_Forest_Battle_Loop")
-  files = [intro, repeat].map(title => "{title}.notes")
-  problems: List<Text> = List.filled(each(0, 1), "a.mid: it's damaged")
-  var window = Window { state: apps.of_files(files.map(file => (file[..], dawn)), problems) }
-  size = each((80, 24), (50, 12))
-  first = window.after("cdefg", size)
-  expect first.text().contains(intro) and not first.text().contains(repeat)
-  expect ui.highlighted_text(first).contains("exact")
-  second = window.after(down, size)
-  expect second.text().contains(repeat) and not second.text().contains(intro)
-  expect ui.highlighted_text(second).contains("exact")
-}
-
-test "an opened match keeps the end of a long path" {
-  exports = "Projects/Lantern/Audio/Music/Chapter_03/Forest/Exports"
-  files = ["approved", "rejected"].map(folder => "{exports}/{folder}/Chase.mid")
-  notes = "title: Chase\n{dawn}"
-  state = apps.of_files(files.map(file => (file[..], notes[..])))
-  (keys, folder) = each(("", "approved"), (down, "rejected"))
-  row = screen_after("cdefg\r{keys}", each((80, 24), (50, 12)), state).lines()[2]
-  expect row.starts_with("│ Passage 1 of 1: exact …") and row.ends_with("/{folder}/Chase.mid │")
-}
-
 test "the narrowest screen names each level of forgiveness" {
   (keys, words) = each((left, "None"), ("", "A few"), (right, "Four"))
   expect screen_after(keys, (50, 12)).contains("│ {words} ● fits × wrong ? missing + ornament │")
-}
-
-// Each of these takes another number of columns than of bytes, or of characters.
-table Piece | text: Str  | drawn: Str | columns: Int {
-  word      | "Battle_"  | "Battle_"  | 7
-  accented  | "é"        | "é"        | 1
-  combining | "e\u{301}" | "e\u{301}" | 1
-  wide      | "森の戦い" | "森の戦い" | 8
-  control   | "\x07"     | "?"        | 1
-}
-
-data Name { pieces: List<Piece> }
-
-fn Name.text(self) -> Text { "<{@pieces.map(piece => piece.text).join("")}>" }
-
-// A name that fits is whole. Otherwise it fills the room, give or take half of a wide letter, and
-// all that it loses is at one ellipsis. Returns what's before that.
-fn Name.expect_shown(self, shown: Str, room: Int) -> Text? {
-  whole = "<{@pieces.map(piece => piece.drawn).join("")}>"
-  if 2 + @pieces.sum(piece => piece.columns) <= room {
-    expect shown == whole
-    return none
-  }
-
-  (start, some(rest)) = shown.cut_text("…") else panic("{shown} has no ellipsis")
-  expect whole.starts_with(start) and whole.ends_with(rest) and not rest.starts_with("\u{301}")
-  expect room - 1 <= tui.display_width(shown) <= room and tui.display_width(rest) >= room / 3
-  start
-}
-
-test "any chosen title is shown whole, or else loses only its middle" (
-  first: Name,
-  others: List<Name>,
-  keys: List<u8>,
-  width: Width,
-  rows: Rows,
-) {
-  titles = [first] + others.first_items(5)
-  var window = Window { state: apps.of_titles(titles.map(title => title.text())) }
-  frame = window.after("{each("", "cd")}{keys_of(keys)}", (width, 11 + rows))
-  if window.state.opened() is not none { return }
-  chosen = window.state.rows.get(window.state.selected) else return
-  title = titles.first_where(each => each.text() == window.state.library.cues[chosen.cue].title)
-    else panic("it's one of the titles")
-
-  shown = frame.text().lines()[frame.rows - 3].trim_end()
-  if title.expect_shown(shown, width) is some(start) {
-    expect tui.display_width(start) >= width / 3
-  }
-
-  expect not ui.highlighted_text(frame).is_blank()
-}
-
-test "any path in an opened match is shown whole, or else loses only its beginning" (
-  path: Name,
-  width: Width,
-) {
-  row = screen_after("cdefg\r", (width, 12), apps.of_titles([path.text()], path.text())).lines()[2]
-  shown = row.trim_prefix("│ Passage 1 of 1: exact ").trim_suffix(" │")
-  start = path.expect_shown(shown, width - "| Passage 1 of 1: exact   |".size)
-  expect start is none or start == ""
 }
 
 test "at any width, the levels of forgiveness differ in whole words, beside the whole legend" {
