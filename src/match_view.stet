@@ -8,9 +8,8 @@ import ./ellipsis
 import ./marks
 import ./passage { Passage }
 import ./search { Match }
+import ./styles { bold, dim }
 
-const bold = Style { bold: true }
-const dim = Style { dim: true }
 const cue_style = Style { color: :cyan }
 
 // The columns at the left for the names of the rows, and those that a note such as F##4 needs.

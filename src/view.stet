@@ -5,13 +5,10 @@ import ./app { App }
 import ./ellipsis
 import ./marks
 import ./match_view
-import ./pitch
+import ./melody_view
 import ./query { Forgiveness }
 import ./search { Match }
-import ./tapping { Mode, Tap }
-
-const bold = Style { bold: true }
-const dim = Style { dim: true }
+import ./styles { bold, dim }
 
 // On a smaller terminal, there's no room for the titles and the marks.
 const fewest_columns = 50
@@ -44,7 +41,7 @@ fn ask_for_room() {
 const list_keys = "↑↓ choose  Enter open  Space pin  ←→ forgive  Backspace undo  Esc clear  q quit"
 
 fn search_screen(edit state: App, width: Size) {
-  melody_panel(state)
+  melody_view.show(state.tapping)
   ui.panel(list_title(state), height: :fill, padding: (1, 0), () => {
     if state.query() is none { cue_list(edit state) } else { match_list(edit state, width) }
     ui.row(() => {
@@ -63,68 +60,12 @@ fn search_screen(edit state: App, width: Size) {
     ui.label("{count} loaded: {problem}", style: Style { color: :red })
   }
 
-  ui.on_event(event => {
-    :key(key, :plain) = event else return false
-    state.tap(tap_for(state.tapping.mode, key) else return false)
-    true
-  })
-
+  melody_view.take_taps(edit state)
   if ui.is_pressed(:left) { state.forgive_more(-1) }
   if ui.is_pressed(:right) { state.forgive_more(1) }
   if ui.is_pressed(:enter) { state.open(state.selected) }
   if ui.is_pressed(:char(' ')) { state.toggle_pin() }
   ui.label(list_keys, style: dim)
-}
-
-fn tap_for(mode: Mode, key: tui.Key) -> Tap? {
-  match key {
-    :char(char) => if mode is :pitches { pitch_tap(char) } else { shape_tap(char) }
-    :tab => :switch_mode
-    :backspace => :undo
-    :escape => :clear
-    else => none
-  }
-}
-
-fn pitch_tap(char: Char) -> Tap? {
-  match char {
-    '#' | '+' => :sharpen
-    '-' => :flatten
-    '\'' => :octave_up
-    ',' => :octave_down
-    else => :letter(try pitch.parse_letter(char))
-  }
-}
-
-fn shape_tap(char: Char) -> Tap? {
-  match char.lower_ascii() {
-    'u' => :direction(:up)
-    'd' => :direction(:down)
-    's' => :direction(:same)
-    else => none
-  }
-}
-
-table melody_title(mode: Mode) -> Str {
-  :pitches => "Your melody, as pitches (Tab for ups and downs)"
-  :shape   => "Your melody, as ups and downs (Tab for pitches)"
-}
-
-table melody_help(mode: Mode) -> Str {
-  :pitches => "a-g note, then: # sharp   - flat   ' octave up   , octave down"
-  :shape   => "The star is the first note. For each after it: u up   d down   s same"
-}
-
-fn melody_panel(state: App) {
-  ui.panel(melody_title(state.tapping.mode), padding: (1, 0), () => {
-    // A long melody scrolls, so that its newest note is in view.
-    text = state.tapping.labels().map(label => "{label} ").join("") + "_"
-    ui.with_size(height: :fixed(1), (columns, _) => {
-      ui.label(text, style: bold, first_column: max(text.char_count() - columns, 0))
-    })
-
-    ui.label(melody_help(state.tapping.mode), style: dim)
-  })
 }
 
 // The last of each fits beside the legend on the narrowest screen.

@@ -1,0 +1,5 @@
+// The styles that the screens share.
+import extra/tui { Style }
+
+pub const bold = Style { bold: true }
+pub const dim = Style { dim: true }
