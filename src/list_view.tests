@@ -1,0 +1,67 @@
+import ./apps { theme }
+import ./key_codes { backspace, down, left, right }
+import ./screens { frame_after, screen_after }
+
+test "the melody is above the list, and the chosen title and the keys are below it" {
+  expect frame_after(theme, (80, 13)).text().trim_end() == """
+    ╭ Your melody, as pitches (Tab for ups and downs) ─────────────────────────────╮
+    │ D4 G4 A4 Bb4 A4 F4 G4 D4 C4 D4 _                                             │
+    │ a-g note, then: # sharp   - flat   ' octave up   , octave down               │
+    ╰──────────────────────────────────────────────────────────────────────────────╯
+    ╭ 2 of 3 cues: 1 exact, 1 approximate ─────────────────────────────────────────╮
+    │ Cue                Fit     Notes           Instrument  Bar Key               │
+    │ Vow                exact   ●●●●●●●●●●      Horn         17 down a 5th        │
+    │ Ambush             3 slips ●●●×●?●●+●●     Oboe          2 down a tone       │
+    │                                                                              │
+    │ Forgiving a few slips               ● fits  × wrong  ? missing  + ornament   │
+    ╰──────────────────────────────────────────────────────────────────────────────╯
+    Vow
+    ↑↓ choose  Enter open  Space pin  ←→ forgive  Backspace undo  Esc clear  q quit
+    """
+}
+
+test "the list starts with every cue, and narrows as notes are tapped" {
+  expect screen_after("").contains("3 cues") and screen_after("").contains("Vow Cello, Horn")
+  expect screen_after("dg").contains("3 of 3 cues: 3 exact, 0 approximate")
+  expect screen_after("dga").contains("3 of 3 cues: 2 exact, 1 approximate")
+  expect screen_after(theme).contains("2 of 3 cues: 1 exact, 1 approximate")
+  expect screen_after("{theme}cccc").contains("No cue fits")
+}
+
+test "a new note selects the best match again" {
+  expect ui.highlighted_text(frame_after("{theme}{down}")).contains("Ambush")
+  expect ui.highlighted_text(frame_after("{theme}{down}{backspace}")).contains("Vow")
+}
+
+test "Enter does nothing without a match" {
+  keys = each("", "\t", "{theme}cccc")
+  expect screen_after("{keys}\r") == screen_after(keys)
+}
+
+test "the line of keys has Space, and fits 80 columns" {
+  expect screen_after(each("", theme)).lines().last()
+    == "↑↓ choose Enter open Space pin ←→ forgive Backspace undo Esc clear q quit"
+}
+
+test "Left and Right forgive less and more" {
+  expect screen_after("{theme}{left}{left}").contains("1 of 3 cues")
+  expect screen_after("{theme}{left}{left}").contains("Forgiving nothing")
+  expect screen_after("{theme}{left}{left}{right}") == screen_after(theme)
+  expect screen_after("{theme}cccc{right}{right}").contains("Vow 4 slips")
+}
+
+test "the narrowest screen names each level of forgiveness" {
+  (keys, words) = each((left, "None"), ("", "A few"), (right, "Four"))
+  expect screen_after(keys, (50, 12)).contains("│ {words} ● fits × wrong ? missing + ornament │")
+}
+
+test "at any width, the levels of forgiveness differ in whole words, beside the whole legend" {
+  size = (each(50..90), 12)
+  levels = [left, "", right].map(keys => {
+    lines = screen_after(keys, size).lines()
+    row = lines.first_where(line => line.ends_with(" ● fits × wrong ? missing + ornament │"))
+    Text(row else panic("the legend isn't whole, or a word runs into it"))
+  })
+
+  expect Set.of(levels).size == 3 and not levels.any(row => row.contains("…"))
+}
