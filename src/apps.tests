@@ -25,6 +25,8 @@ pub fn of_titles(titles: [Text], file: Str = "") -> App {
   ])
 }
 
+pub fn dawn() -> App { of_files([("Dawn.notes", helpers.dawn)]) }
+
 pub fn demo() -> App { App.new(helpers.demo_library(), []) }
 
 // These keys tap the theme, D4 G4 A4 Bb4 A4 F4 G4 D4 C4 D4.

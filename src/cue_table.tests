@@ -15,6 +15,12 @@ test "both screens have the bars and the key of a match that begins and ends wit
   expect screen_after("{keys}\r").contains("Horn, bars 17-21: down a 5th (7 semitones)")
 }
 
+// Two slips by the fourth tap are more than "a few", but ●●●×+● is the same passage.
+test "the marks can show a slip sooner than it's forgiven, if another marking is in time" {
+  expect screen_after("fgedd", state: apps.of_notes("Horn: F4 G4 E4 Eb4 C4 D4"))
+    .contains("│ Saga 2 slips ●●●+×● Horn 1 same key │")
+}
+
 test "a row that's too narrow for every mark leaves out notes that fit, and not the slip" {
   expect screen_after(long_keys[..19], state: apps.of_long_tune(wrong_at: [16]))
     .contains("│ Z0 1 slip ●●●●●●●●●●●…×●● Harp 1 same key │")

@@ -38,6 +38,18 @@ test "Enter does nothing without a match" {
   expect screen_after("{keys}\r") == screen_after(keys)
 }
 
+test "the title below the list has no star" {
+  expect screen_after(" ", state: apps.dawn()).contains("│ * Dawn Horn │")
+  expect screen_after(" ", state: apps.dawn()).contains("╯\nDawn\n↑↓ choose")
+}
+
+test "while no cue fits, the title's row is blank, and → is suggested if it would forgive more" {
+  (arrow, advice) = each((right, ""), (left, ", or press → to forgive more"))
+  screen = screen_after(" {arrow}{"c".repeat(10)}", state: apps.dawn())
+  expect screen.contains("│ No cue fits. Take a note back{advice}. │")
+  expect screen.contains("╯\n\n↑↓ choose")
+}
+
 test "the line of keys has Space, and fits 80 columns" {
   expect screen_after(each("", theme)).lines().last()
     == "↑↓ choose Enter open Space pin ←→ forgive Backspace undo Esc clear q quit"
@@ -53,6 +65,17 @@ test "Left and Right forgive less and more" {
 test "the narrowest screen names each level of forgiveness" {
   (keys, words) = each((left, "None"), ("", "A few"), (right, "Four"))
   expect screen_after(keys, (50, 12)).contains("│ {words} ● fits × wrong ? missing + ornament │")
+}
+
+test "a wider screen names them in more words" {
+  (width, levels) = each(
+    (58, ["None", "A few", "Four"]),
+    (60, ["Forgiving none", "Forgiving a few", "Forgiving four"]),
+    (74, ["Forgiving nothing", "Forgiving a few slips", "Forgiving four slips anywhere"]),
+  )
+  for at, keys in [left, "", right] {
+    expect screen_after(keys, (width, 12), apps.dawn()).contains("│ {levels[at]} ● fits ")
+  }
 }
 
 test "at any width, the levels of forgiveness differ in whole words, beside the whole legend" {

@@ -94,6 +94,16 @@ test "a link to a note list isn't another cue, but a copy of one is" {
   expect main() == 0 and last_screen().contains("3 cues") and last_screen().contains("reprise")
 }
 
+test "in a folder, a hard link isn't another cue, and a pipe is passed over" {
+  run_as_written()
+  Fs.files["reel/Dawn.notes"] = copy dawn.bytes
+  file_details.make_hard_link("reel/Dawn.notes", "reel/Echo.notes")
+  file_details.make_pipe("reel/p.notes", 0o644)
+  Env.arguments = ["reel"]
+  Stdin.after(1s, "q")
+  expect main() == 0 and last_screen().contains("╭ 1 cue ") and Log.lines.is_empty()
+}
+
 test "a bad file is reported, and the others are still searched" {
   run_as_written()
   Fs.files["cues/typo.notes"] = copy "Flute: C4\nFlute: D".bytes
@@ -131,6 +141,15 @@ test "titles are in order of their numbers, and files with no notes aren't among
     "find-that-tune: reel/empty.notes: it has no notes",
     "find-that-tune: reel/tacet.notes: it has no notes",
   ]
+}
+
+test "an accented letter sorts after z, unless its accent is a separate character" {
+  run_as_written()
+  in_order: List<Text> = ["E\u{301}le\u{301}gie", "Fable", "Zenith", "\u{c9}tude"]
+  for title in in_order { Fs.files["reel/{title}.notes"] = copy dawn.bytes }
+  Env.arguments = ["reel"]
+  Stdin.after(1s, "q")
+  expect main() == 0 and screens.titles(last_frame()) == in_order
 }
 
 test "one silent instrument among others isn't a mistake" {
@@ -234,6 +253,16 @@ test "a note list's ending counts in any case, and is left off its title" {
   expect main() == 0 and rows(4) == ["Dawn Horn", "Mixed Horn", "UP Horn", ""]
 }
 
+test "a file with another ending is a note list only if it's named, and keeps that in its title" {
+  run_as_written()
+  for name in ["Dawn.notes", "sketch.txt"] { Fs.files["reel/{name}"] = copy dawn.bytes }
+  (arguments, titles): (List<Text>, List<Text>) =
+    each((["reel"], ["Dawn"]), (["reel", "reel/sketch.txt"], ["Dawn", "sketch.txt"]))
+  Env.arguments = arguments
+  Stdin.after(1s, "q")
+  expect main() == 0 and screens.titles(last_frame()) == titles
+}
+
 fn add_dawn_and_links() {
   for name in ["reel/Dawn.notes", "other/Far.notes", "other/shared/Dusk.notes"] {
     Fs.files[name] = copy dawn.bytes
@@ -267,6 +296,16 @@ test "a link that's named is followed, and isn't reported with its folder" {
   Stdin.after(1s, "q")
   expect main() == 1 and rows(3) == ["Dawn Horn", "Dusk Horn", ""]
   expect Log.lines == ["reel/Alias.notes", "reel/Far.notes"].map(link_report)
+}
+
+test "naming a path through a link loads that cue, but the link is still reported" {
+  run_as_written()
+  for name in ["reel/Dawn.notes", "other/Dusk.notes"] { Fs.files[name] = copy dawn.bytes }
+  file_details.make_symlink("/here/other", "reel/Shared")
+  Env.arguments = ["reel", "reel/Shared/Dusk.notes"]
+  Stdin.after(1s, "q")
+  expect main() == 1 and screens.titles(last_frame()) == ["Dawn", "Dusk"]
+  expect Log.lines == [link_report("reel/Shared")]
 }
 
 table Ending | text: Str {

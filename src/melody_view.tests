@@ -1,8 +1,13 @@
+import ./apps
 import ./key_codes { backspace, escape }
 import ./screens { screen_after }
 
 test "letters are notes, and other keys change the last one" {
   expect screen_after("cg'f#b-,A").contains("C4 G4 F#4 Bb3 A3 ")
+}
+
+test "+ sharpens, as # does" {
+  expect screen_after("cf+", state: apps.dawn()).contains("│ C4 F#4 _ │")
 }
 
 test "Backspace takes a note back, and Escape starts again" {

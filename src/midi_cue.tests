@@ -122,6 +122,14 @@ test "all notes off and all sound off end a note that would hide the tune" {
     == "●●●●● bars 2-3"
 }
 
+test "all notes off works whatever its value, and controllers 124 to 127 end no note" {
+  held = note(c6, 0, 4320)
+  expect row(file([horn_before_scale(held + [controller(480, 123, value: 127)])]))
+    == "●●●●● bars 2-3"
+  expect row(file([horn_before_scale(held + [controller(480, each(124, 125, 126, 127))])]))
+    == "not listed"
+}
+
 test "they don't end a note of another channel or track, or one that starts at their own tick" {
   held = note(c6, 0, 4320)
   number: u8 = each(123, 120)

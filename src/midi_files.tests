@@ -16,8 +16,8 @@ pub fn note(number: Int, start: Int, end: Int, channel: Int = 1) -> List<Event> 
   [on(start, number, channel), off(end, number, channel)]
 }
 
-pub fn controller(tick: Int, number: u8, channel: Int = 1) -> Event {
-  Event { tick, bytes: [u8(0xaf + channel), number, 0] }
+pub fn controller(tick: Int, number: u8, channel: Int = 1, value: u8 = 0) -> Event {
+  Event { tick, bytes: [u8(0xaf + channel), number, value] }
 }
 
 pub fn meta(tick: Int, kind: u8, body: [u8]) -> Event {
