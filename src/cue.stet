@@ -29,16 +29,8 @@ pub fn Problem.message(self) -> Text {
 // What has been read for one instrument. `line_number` is where its last chord was.
 type Staff { instrument: Text, chords: List<Chord> = [], next_bar: Int = 1, line_number: Int = 0 }
 
-pub fn file_name(path: Str) -> Str { path.cut_last('/').1 else path }
-
-// Returns none unless the file is named as a note list.
-pub fn title_of(file: Str) -> Str? {
-  (title, some(ending)) = file_name(file).cut_last('.') else return none
-  if ending.equals_no_case_ascii("notes") { title } else { none }
-}
-
-// A cue that has no title is named after its file.
-pub fn parse(text: Str, file: Str) -> Cue {
+// The cue is called `default_title`, unless the text has a title of its own.
+pub fn parse(text: Str, default_title: Str, file: Str) -> Cue {
   var title: Text? = none, staves = Map<Text, Staff>()
 
   // A line may end with CR alone, which `lines` doesn't know.
@@ -69,7 +61,7 @@ pub fn parse(text: Str, file: Str) -> Cue {
     parts.push(Part.new(staff.instrument, staff.chords))
   }
 
-  Cue { title: title else title_of(file) else file_name(file), file, parts }
+  Cue { title: title else default_title, file, parts }
 }
 
 // A part may begin at bar 0, for a pickup.

@@ -1,6 +1,8 @@
+import ./file_names
+
 // Returns each part's melody, with the bar after each note.
 fn melodies(text: Str) -> Text {
-  parse(text, "untitled").parts
+  parse(text, "", "").parts
     .map(each => {
       "{each.instrument}: {each.notes.map(note => "{note.pitch}/{note.bar}").join(" ")}"
     })
@@ -8,9 +10,10 @@ fn melodies(text: Str) -> Text {
 }
 
 test "a cue has its own title, or else its file's name" {
-  expect parse("\u{feff}Title: Act 1: Dawn \r\n# A comment\r\n\r\nFlute: C4", "a").title
+  expect parse("\u{feff}Title: Act 1: Dawn \r\n# A comment\r\n\r\nFlute: C4", "a", "").title
     == "Act 1: Dawn"
-  expect parse(each("", "title:", "Flute: C4"), "act 1/dawn.notes").title == "dawn"
+  file = "act 1/dawn.notes"
+  expect parse(each("", "title:", "Flute: C4"), file_names.title_of(file), file).title == "dawn"
 }
 
 test "a title or a comment doesn't swallow the notes where lines end with CR alone" {
@@ -36,8 +39,8 @@ test "a file has the same cue, or the same mistake on the same line, however its
   lines: List<(Line, LineEnd)>,
 ) {
   text = lines.map(((line, end)) => "{line.text}{end.text}").join("")
-  music = parse(lines.map(((line, _)) => line.text).join("\n"), "") catch mistake {
-    expect parse(text, "") fails Error {
+  music = parse(lines.map(((line, _)) => line.text).join("\n"), "", "") catch mistake {
+    expect parse(text, "", "") fails Error {
       line_number: mistake.line_number,
       problem: mistake.problem,
     }
@@ -45,7 +48,7 @@ test "a file has the same cue, or the same mistake on the same line, however its
     return
   }
 
-  expect parse(text, "") == music
+  expect parse(text, "", "") == music
 }
 
 test "an instrument's lines are joined, and kept apart from the others'" {
@@ -83,17 +86,17 @@ test "a mistake is reported with its line" {
     ("Flute: C4 | D4\nFlute @2: C4", 2, Problem.bar_already_passed(2)),
     ("title: A\ntitle: B", 2, Problem.second_title),
   )
-  expect parse(text, "") fails Error { line_number, problem }
+  expect parse(text, "", "") fails Error { line_number, problem }
 }
 
 test "a tie has to lead to the same pitch" {
   rest = each("", " D4", " r C4", " | | C4", "\nOboe @5: C4", "\nFlute: C4")
   tied = Pitch { letter: :c, octave: 4 }
-  expect parse("Oboe: C4~{rest}", "") fails Error { line_number: 1, problem: :loose_tie(tied) }
+  expect parse("Oboe: C4~{rest}", "", "") fails Error { line_number: 1, problem: :loose_tie(tied) }
 }
 
 test "no text makes the reader panic" (head: Text, body: Text) {
-  _ = parse(each("{head}{body}", "{head}:{body}", "A @{head}: {body}"), "") catch _ {}
+  _ = parse(each("{head}{body}", "{head}:{body}", "A @{head}: {body}"), "", "") catch _ {}
 }
 
 test "bar lines with nothing between them are one" {
@@ -134,7 +137,7 @@ test "each note is in the bar that it was written in, however the bar lines are 
     expected.grow_by(bar.note_count, at + 1)
   }
 
-  expect parse(text, "").parts[0].notes.map(note => note.bar) == expected
+  expect parse(text, "", "").parts[0].notes.map(note => note.bar) == expected
 }
 
 // Each row is one instrument. An accent is more than a change of case, so it makes another.
@@ -157,5 +160,5 @@ test "a cue is read as if each name were always in the case that it first has" (
   }
 
   expect melodies(as_written) == melodies(as_first)
-  expect parse(as_written, "").parts.map(each => each.instrument) == first_names.values()
+  expect parse(as_written, "", "").parts.map(each => each.instrument) == first_names.values()
 }

@@ -65,7 +65,7 @@ pub fn Case.is_right(self, tap: Int, note: Int, shift: Int, last_fit: Int?) -> B
 }
 
 pub fn library_of(texts: [Str]) -> Library {
-  Library.new(texts.map(text => cue.parse(text, "") catch _ { panic("can't read {text}") }))
+  Library.new(texts.map(text => cue.parse(text, "", "") catch _ { panic("can't read {text}") }))
 }
 
 const demo = embed "../demo/"

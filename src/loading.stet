@@ -3,12 +3,11 @@ import cli
 import file_details
 import io
 import ./cue { Cue }
+import ./file_names { Format, is_hidden }
 import ./midi_cue
 
 const max_mebibytes = 16
 const max_bytes = max_mebibytes << 20
-
-type Format = note_list | midi
 
 // One bad file shouldn't hide hundreds of good ones, so it's left out and listed in `problems`.
 pub type Loading {
@@ -56,10 +55,9 @@ fn Loading.add(edit self, path: Path) {
 
   for entry in entries {
     if is_hidden(entry.name) { continue }
-    is_cue = cue.title_of(entry.name) is not none or midi_cue.title_of(entry.name) is not none
     match entry.stat.kind {
       :link => @report_link(entry)
-      :file if is_cue => @add_file(entry.path)
+      :file if file_names.format_of(entry.name) is not none => @add_file(entry.path)
       else => {}
     }
   }
@@ -73,20 +71,20 @@ fn Loading.report_link(edit self, link: io.WalkEntry) {
 
 fn Loading.add_file(edit self, path: Path) {
   file = path.display()
-  if midi_cue.title_of(file) is some(title) {
-    @add_midi(path, file, title) catch e { @report(e) }
-  } else {
-    @add_note_list(path, file) catch e { @report(e) }
+  title = file_names.title_of(file)
+  match file_names.format_of(file) else :note_list {
+    :note_list => @add_note_list(path, file, title) catch e { @report(e) }
+    :midi => @add_midi(path, file, title) catch e { @report(e) }
   }
 }
 
-fn Loading.add_note_list(edit self, path: Path, file: Str) {
+fn Loading.add_note_list(edit self, path: Path, file: Str, title: Str) {
   text = io.read_text(path, max_bytes) catch io.Error { reason: :too_large, .. } {
     return @report_too_large(path, :note_list)
   }
 
   if not @is_first_reading(path, :note_list) { return }
-  music = cue.parse(text, file) catch e {
+  music = cue.parse(text, title, file) catch e {
     return @problems.push("{file}:{e.line_number}: {e.problem.message()}")
   }
 
@@ -128,5 +126,3 @@ fn Loading.add_cue(edit self, take music: Cue, if_silent: Str) {
 
 // A name that's given twice is still just one problem.
 fn Loading.report(edit self, error: io.Error) { _ = @problems.push_unique("{error.unquoted()}") }
-
-fn is_hidden(path: Str) -> Bool { cue.file_name(path).starts_with(".") }

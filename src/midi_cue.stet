@@ -6,16 +6,6 @@ import ./midi
 import ./part { Part }
 import ./performance
 
-// Returns none unless the file is named as MIDI.
-pub fn title_of(file: Str) -> Str? {
-  (title, some(ending)) = cue.file_name(file).cut_last('.') else return none
-  if ending.equals_no_case_ascii("mid") or ending.equals_no_case_ascii("midi") {
-    title
-  } else {
-    none
-  }
-}
-
 // In each track, each channel with notes is an instrument.
 pub fn parse(bytes: [u8], title: Str, file: Str) -> Cue {
   claim never panics

@@ -18,11 +18,6 @@ fn row(bytes: [u8], letters: Str = "cdefg", forgive_more: Int = 0) -> Text {
   "{place.columns.map(column => marks.symbol(column.mark)).join("")} {place.bars_text()}"
 }
 
-test "the title is the file's name without its ending, in any case" {
-  expect title_of("act.1/Chase v1.2.{each("mid", "MID", "midi", "MiDi")}") == "Chase v1.2"
-  expect title_of(each("mid", "pyramid", "a.mid.notes", "a.mid/b", "a.midx")) is none
-}
-
 test "a quote is in the same bars at any ticks per quarter note" {
   expect row(midi_files.chase(each(480, 96, 1, 32_767))) == "●●●●● bars 2-3"
 }
