@@ -9,15 +9,22 @@ import ./midi_cue
 const max_mebibytes = 16
 const max_bytes = max_mebibytes << 20
 
+// Where a cue or a problem comes from. Each source gives just one of those, however many times
+// it's named or found.
+type Source =
+  // A name with the wrong ending mustn't keep a file from being read in its real format.
+  | file(device: Int, inode: Int, Format)
+  // This is the link itself, and not its target.
+  | link(device: Int, inode: Int)
+  // What couldn't be read is known only by the words of its report, since another of its names may
+  // be allowed. A file that was removed just after it was read is known only by its name.
+  | words(Text)
+
 // One bad file shouldn't hide hundreds of good ones, so it's left out and listed in `problems`.
 pub type Loading {
   pub readonly cues: List<Cue> = [],
   pub readonly problems: List<Text> = [],
-  // The device and the inode of each file so far, since one file can have many names. A name
-  // with the wrong ending mustn't keep a file from being read in its real format.
-  seen: Set<(Int, Int, Format)> = Set(),
-  // The device and the inode of each link that's been named or reported, and not of its target.
-  known_links: Set<(Int, Int)> = Set(),
+  done: Set<Source> = Set(),
 }
   // Every cue has something to search.
   claim every music in @cues {
@@ -32,11 +39,12 @@ pub fn load(named: [cli.File]) -> Loading {
 
   var loading = Loading {}
 
-  // These come first, since a link may be named after its folder. `add` reports any failure.
+  // A link that's named is followed, so its folder mustn't report it, even if that's named first.
+  // `add` reports any failure.
   for file in named {
     found = file_details.metadata(file.path(), follow: false) catch _ { continue }
     if found is some(link) and link.kind is :link {
-      loading.known_links.add((link.device, link.inode))
+      loading.done.add(:link(link.device, link.inode))
     }
   }
 
@@ -46,83 +54,99 @@ pub fn load(named: [cli.File]) -> Loading {
 
 // Adds a file, or the cues in a folder and below it, apart from hidden ones.
 fn Loading.add(edit self, path: Path) {
-  stat = io.stat(path) catch e { return @report(e) }
-  if stat?.kind != :folder { return @add_file(path) }
+  stat = io.stat(path) catch e { return @report_error(e) }
+  if stat?.kind != :folder {
+    return @add_file(path, file_names.format_of(path.display()) else :note_list)
+  }
 
-  entries = io.walk(path, below => not is_hidden(below), on_failure: (_, e) => @report(e)) catch e {
-    return @report(e)
+  entries = io.walk(
+    path,
+    below => not is_hidden(below),
+    on_failure: (_, e) => @report_error(e),
+  ) catch e {
+    return @report_error(e)
   }
 
   for entry in entries {
     if is_hidden(entry.name) { continue }
     match entry.stat.kind {
       :link => @report_link(entry)
-      :file if file_names.format_of(entry.name) is not none => @add_file(entry.path)
+      :file if file_names.format_of(entry.name) is some(format) => @add_file(entry.path, format)
       else => {}
     }
   }
 }
 
-// Whatever it's called, a link may lead to cues, so it's never passed over in silence.
-fn Loading.report_link(edit self, link: io.WalkEntry) {
-  if not @known_links.add((link.stat.device, link.stat.inode)) { return }
-  @problems.push("{link.path.display()}: it's a link, so name it on the command line to load it")
-}
+fn Loading.add_file(edit self, path: Path, format: Format) {
+  contents = read_contents(path, format) catch e { return @report_error(e) }
+  source = source_of(path, format) catch e { return @report_error(e) }
+  if @done.has(source) { return }
 
-fn Loading.add_file(edit self, path: Path) {
-  file = path.display()
-  title = file_names.title_of(file)
-  match file_names.format_of(file) else :note_list {
-    :note_list => @add_note_list(path, file, title) catch e { @report(e) }
-    :midi => @add_midi(path, file, title) catch e { @report(e) }
-  }
-}
-
-fn Loading.add_note_list(edit self, path: Path, file: Str, title: Str) {
-  text = io.read_text(path, max_bytes) catch io.Error { reason: :too_large, .. } {
-    return @report_too_large(path, :note_list)
-  }
-
-  if not @is_first_reading(path, :note_list) { return }
-  music = cue.parse(text, title, file) catch e {
-    return @problems.push("{file}:{e.line_number}: {e.problem.message()}")
-  }
-
-  @add_cue(music, if_silent: "it has no notes")
-}
-
-fn Loading.add_midi(edit self, path: Path, file: Str, title: Str) {
-  bytes = io.read(path, max_bytes) catch io.Error { reason: :too_large, .. } {
-    return @report_too_large(path, :midi)
-  }
-
-  if not @is_first_reading(path, :midi) { return }
-  music = midi_cue.parse(bytes, title, file) catch e {
-    return @problems.push("{file}: {e.message}")
-  }
-
-  @add_cue(music, if_silent: "it has no notes, apart from any drums or notes below A0")
-}
-
-fn Loading.report_too_large(edit self, path: Path, format: Format) {
-  if not @is_first_reading(path, format) { return }
-  limit = "{max_mebibytes} MiB ({max_bytes.with_commas()} bytes)"
-  @problems.push("{path.display()}: it's over the limit of {limit}")
-}
-
-// A file counts as seen only once it's been read, since another of its names may be allowed.
-fn Loading.is_first_reading(edit self, path: Path, format: Format) -> Bool {
-  stat = io.stat(path) else return true
-  @seen.add((stat.device, stat.inode, format))
-}
-
-fn Loading.add_cue(edit self, take music: Cue, if_silent: Str) {
-  if music.parts.all(played => played.notes.is_empty()) {
-    return @problems.push("{music.file}: {if_silent}")
-  }
-
+  music = cue_of(contents, path.display()) catch e { return @report(source, e.message) }
+  @done.add(source)
   @cues.push(music)
 }
 
-// A name that's given twice is still just one problem.
-fn Loading.report(edit self, error: io.Error) { _ = @problems.push_unique("{error.unquoted()}") }
+// Every problem is reported here, so no source has two.
+fn Loading.report(edit self, source: Source, problem: Str) {
+  if @done.add(source) { @problems.push(problem) }
+}
+
+fn Loading.report_error(edit self, error: io.Error) {
+  problem = error.unquoted()
+  @report(:words(problem), problem)
+}
+
+// Whatever it's called, a link may lead to cues, so it's never passed over in silence.
+fn Loading.report_link(edit self, link: io.WalkEntry) {
+  problem = "{link.path.display()}: it's a link, so name it on the command line to load it"
+  @report(:link(link.stat.device, link.stat.inode), problem)
+}
+
+fn source_of(path: Path, format: Format) -> Source {
+  stat = io.stat(path) else return :words(path.display())
+  :file(stat.device, stat.inode, format)
+}
+
+type Contents = note_list(Text) | midi(List<u8>) | too_large
+
+fn read_contents(path: Path, format: Format) -> Contents {
+  {
+    match format {
+      :note_list => Contents.note_list(io.read_text(path, max_bytes))
+      :midi => Contents.midi(io.read(path, max_bytes))
+    }
+  } catch io.Error { reason: :too_large, .. } {
+    Contents.too_large
+  }
+}
+
+// Why a file's contents make no cue. The message begins with the file's name.
+type Refusal { message: Text }
+
+fn cue_of(contents: Contents, file: Str) -> Cue {
+  claim if succeeds {
+    any played in result.parts { played.notes.size > 0 }
+  }
+
+  title = file_names.title_of(file)
+  music = match contents {
+    :note_list(text) => cue.parse(text, title, file) catch e {
+      fail Refusal { message: "{file}:{e.line_number}: {e.problem.message()}" }
+    }
+    :midi(bytes) => midi_cue.parse(bytes, title, file) catch e {
+      fail Refusal { message: "{file}: {e.message}" }
+    }
+    :too_large => {
+      limit = "{max_mebibytes} MiB ({max_bytes.with_commas()} bytes)"
+      fail Refusal { message: "{file}: it's over the limit of {limit}" }
+    }
+  }
+
+  if music.parts.all(played => played.notes.is_empty()) {
+    ignored = if contents is :midi(_) { ", apart from any drums or notes below A0" } else { "" }
+    fail Refusal { message: "{file}: it has no notes{ignored}" }
+  }
+
+  music
+}

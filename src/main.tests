@@ -114,6 +114,20 @@ test "a bad file is reported, and the others are still searched" {
   expect Log.lines.size == 2 and Log.lines[1].contains("cues/wave.notes")
 }
 
+test "a mistake is reported once for its file, and a failure to read once for each name" {
+  run_as_written()
+  Fs.files["cues/typo.notes"] = copy "Flute: D".bytes
+  Fs.files["cues/wave.notes"] = [0xff]
+  file_details.make_hard_link("cues/typo.notes", "cues/typo 2.notes")
+  file_details.make_hard_link("cues/wave.notes", "cues/wave 2.notes")
+  Env.arguments = List.filled(each(1, 2), "cues")
+  Stdin.after(1s, "q")
+  expect main() == 1 and Log.lines.size == 3
+  expect ["/typo", "/wave.notes", "/wave 2.notes"].all(
+    name => Log.lines.any(line => line.contains(name))
+  )
+}
+
 test "a file with no notes is a mistake" {
   run_as_written()
   text = each("", "title: Sketch\n# To do", "Flute:", "Flute: r | r\nOboe @9: | |")
