@@ -4,6 +4,7 @@ import ./cue { Cue }
 import ./file_names
 import ./helpers
 import ./library { Library }
+import ./note_list
 
 pub fn of_cues(take cues: List<Cue>, take problems: List<Text> = []) -> App {
   App.new(Library.new(cues), problems)
@@ -11,7 +12,10 @@ pub fn of_cues(take cues: List<Cue>, take problems: List<Text> = []) -> App {
 
 // Takes each file's name and its note list.
 pub fn of_files(files: [(Str, Str)], take problems: List<Text> = []) -> App {
-  of_cues(files.map(((name, notes)) => cue.parse(notes, file_names.title_of(name), name)), problems)
+  of_cues(
+    files.map(((name, notes)) => note_list.parse(notes, file_names.title_of(name), name)),
+    problems,
+  )
 }
 
 pub fn of_texts(note_lists: [Str]) -> App { App.new(helpers.library_of(note_lists), []) }
@@ -21,7 +25,7 @@ pub fn of_notes(notes: Str) -> App { of_texts(["title: Saga\n{notes}"]) }
 
 // Every cue is the scale, and a title can be any text. One more file wasn't loaded.
 pub fn of_titles(titles: [Text], file: Str = "") -> App {
-  of_cues(titles.map(title => Cue { ..cue.parse(helpers.dawn, "", file), title }), [
+  of_cues(titles.map(title => Cue { ..note_list.parse(helpers.dawn, "", file), title }), [
     "a.mid: it's damaged",
   ])
 }

@@ -1,6 +1,6 @@
 // Short ways to write melodies in tests.
-import ./cue
 import ./library { Library }
+import ./note_list
 import ./pitch { Pitch }
 import ./query { Direction, Forgiveness, Height, Query }
 import ./tapping { Tap }
@@ -65,7 +65,9 @@ pub fn Case.is_right(self, tap: Int, note: Int, shift: Int, last_fit: Int?) -> B
 }
 
 pub fn library_of(texts: [Str]) -> Library {
-  Library.new(texts.map(text => cue.parse(text, "", "") catch _ { panic("can't read {text}") }))
+  Library.new(texts.map(text => note_list.parse(text, "", "") catch _ {
+    panic("can't read {text}")
+  }))
 }
 
 const demo = embed "../demo/"

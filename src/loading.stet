@@ -5,6 +5,7 @@ import io
 import ./cue { Cue }
 import ./file_names { Format, is_hidden }
 import ./midi_cue
+import ./note_list
 
 const max_mebibytes = 16
 const max_bytes = max_mebibytes << 20
@@ -131,7 +132,7 @@ fn cue_of(contents: Contents, file: Str) -> Cue {
 
   title = file_names.title_of(file)
   music = match contents {
-    :note_list(text) => cue.parse(text, title, file) catch e {
+    :note_list(text) => note_list.parse(text, title, file) catch e {
       fail Refusal { message: "{file}:{e.line_number}: {e.problem.message()}" }
     }
     :midi(bytes) => midi_cue.parse(bytes, title, file) catch e {
