@@ -2,7 +2,7 @@ import ./apps { long_keys, theme }
 import ./cue { Cue }
 import ./helpers
 import ./key_codes { down, escape, left, right, up }
-import ./part { Chord, Part, Written }
+import ./notation { Chord, Written }
 import ./passage { Key }
 import ./pitch { Pitch }
 import ./screens { Width, frame_after, screen_after }
@@ -69,7 +69,12 @@ test "an opened match shows its bars and its key whole, whatever its instrument 
     notes: [Written { pitch: note, is_tied: false }],
   })
 
-  music = Cue { title: "Saga", file: "", parts: [Part.new(name.repeat(each(1, 20)), chords)] }
+  music = Cue {
+    title: "Saga",
+    file: "",
+    parts: [notation.part_of(name.repeat(each(1, 20)), chords)],
+  }
+
   heading = screen_after("cc\r", (width, 12), apps.of_cues([music])).lines()[1]
   key = Key.moved(Int(note.number()) - 60)
   expect [key.text(), key.short_text()].any(
@@ -162,7 +167,8 @@ test "the chart has the cue's own number for each bar in view" (
     chords.push(Chord { bar, notes: [Written { pitch: note, is_tied: false }] })
   }
 
-  state = apps.of_cues([Cue { title: "Saga", file: "", parts: [Part.new("Flute", chords)] }])
+  state =
+    apps.of_cues([Cue { title: "Saga", file: "", parts: [notation.part_of("Flute", chords)] }])
   keys = "{right}{each("def", "defgabcde")}\r{right.repeat(scroll % 8)}"
   screen = screen_after(keys, (width, 24), state)
   if screen.contains("No cue fits") { return }

@@ -1,7 +1,8 @@
 // Reads a cue from its note list. README.md describes the format.
 import unicode
 import ./cue { Cue }
-import ./part { Chord, Part, Written }
+import ./notation { Chord, Written }
+import ./part { Part }
 import ./pitch { Pitch }
 
 pub type Problem =
@@ -57,7 +58,7 @@ pub fn parse(text: Str, default_title: Str, file: Str) -> Cue {
   var parts = List<Part>()
   for _, staff in staves {
     staff.check_ties([])
-    parts.push(Part.new(staff.instrument, staff.chords))
+    parts.push(notation.part_of(staff.instrument, staff.chords))
   }
 
   Cue { title: title else default_title, file, parts }

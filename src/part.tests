@@ -6,7 +6,7 @@ fn phrase_sizes(melody_bars: [Int], sounds: [(Int, Int)]) -> List<Int> {
     chord: at,
   })
 
-  Part.phrased("Harp", notes, sounds.map(((first_bar, last_bar)) => Sound {
+  Part.new("Harp", notes, sounds.map(((first_bar, last_bar)) => Sound {
     first_bar,
     last_bar,
   })).phrases.map(phrase => phrase.end - phrase.start)

@@ -27,7 +27,7 @@ pub fn part_of(instrument: Str, played: [Played], meter: Meter) -> Part {
   }
 
   melody = melody_of(notes, chords_of(notes, meter.ticks_per_quarter), meter)
-  Part.phrased(instrument, melody, notes.map(note => meter.sound(note.start, note.end)))
+  Part.new(instrument, melody, notes.map(note => meter.sound(note.start, note.end)))
 }
 
 fn in_order(played: [Played]) -> List<Played> {
