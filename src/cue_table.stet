@@ -29,11 +29,9 @@ fn match_list(edit state: App, width: Size) {
     return ui.spacer()
   }
 
-  room_beside_bar = width - "{state.library.last_bar()}".size
-  columns = Field.all.map(field => ui.TableColumn {
-    title: field.title,
-    width: width_of(field, room_beside_bar),
-  })
+  layout = layout_for(width, state.library.last_bar())
+  columns =
+    Field.all.map(field => ui.TableColumn { title: field.title, width: width_of(field, layout) })
 
   state.select(ui.table_list("matches", columns, state.rows.size, state.selected, (row, column) => {
     match_cell(state, state.matches[state.rows[row].rank], Field.all[column])
@@ -76,26 +74,52 @@ fn keep_place(edit state: App, list: Str) {
   }
 }
 
-table Field  | title: Str   | width: ui.Length {
-  cue        | "Cue"        | :weighted(5)
-  fit        | "Fit"        | :fixed(7)
-  notes      | "Notes"      | :weighted(4)
-  instrument | "Instrument" | :weighted(3)
-  bar        | "Bar"        | :fit
-  key        | "Key"        | :fixed(16)
+table Field  | title: Str {
+  cue        | "Cue"
+  fit        | "Fit"
+  notes      | "Notes"
+  instrument | "Instrument"
+  bar        | "Bar"
+  key        | "Key"
 }
 
-// The marks have a share of what the other columns leave. Beside a bar number, it takes a screen
-// that's this much wider for that share to hold every slip.
-const width_beside_bar = 44
+// These hold "4 slips" and "down a minor 3rd".
+const fit_width = 7
+const key_width = 16
 
-// With less than this beside a bar number, the title's usual share would hold only an ellipsis.
-const width_for_title = 41
+// The title, the marks and the instrument share the room that the other columns leave.
+const title_share = 5
+const marks_share = 4
+const instrument_share = 3
 
-fn width_of(field: Field, room_beside_bar: Int) -> ui.Length {
-  match field {
-    :notes if room_beside_bar < width_beside_bar => :fixed(query.most_slips)
-    :cue if room_beside_bar < width_for_title => :weighted(6)
-    else => field.width
-  }
+// The panel's border and padding on each side, a space between columns, and one for the scroll bar.
+const spacing = 2 * 2 + (Field.all.size - 1) + 1
+
+type Layout =
+  | usual
+  // The marks' share wouldn't hold every slip, so they get a cell for each.
+  | narrow
+  // The title's share of what's left would hold only an ellipsis, so it gets a larger one.
+  | narrowest
+
+table width_of(field: Field, layout: Layout) -> ui.Length {
+  :cue        | :usual or :narrow     => :weighted(title_share)
+  :cue        | :narrowest            => :weighted(title_share + 1)
+  :fit        | _                     => :fixed(fit_width)
+  :notes      | :usual                => :weighted(marks_share)
+  :notes      | :narrow or :narrowest => :fixed(query.most_slips)
+  :instrument | _                     => :weighted(instrument_share)
+  :bar        | _                     => :fit
+  :key        | _                     => :fixed(key_width)
+}
+
+// Works out the shares as `ui.table_list` will, which rounds each column's right edge down.
+fn layout_for(screen_width: Size, last_bar: Int) -> Layout {
+  room = screen_width - spacing - fit_width - key_width - "{last_bar}".size
+  shares = title_share + marks_share + instrument_share
+  marks_width = room * (title_share + marks_share) / shares - room * title_share / shares
+  if marks_width >= query.most_slips { return :usual }
+
+  title_width = (room - query.most_slips) * title_share / (title_share + instrument_share)
+  if title_width > 1 { :narrow } else { :narrowest }
 }

@@ -31,6 +31,15 @@ test "a row shows four slips that are far apart, on a screen of any usual width"
   expect ui.highlighted_text(frame).count("×") == 4
 }
 
+test "only a long bar number on a narrow screen changes the layout" {
+  (width, digits) = (each(50..=200), each(1..=10))
+  expect layout_for(width, 10.pow(digits - 1)) == match width - digits {
+    40 => Layout.narrowest
+    41..=43 => Layout.narrow
+    else => Layout.usual
+  }
+}
+
 test "a long bar number leaves a narrow row room for its slips" {
   bar = each(u32(999), 999_999, 1_000_000, 99_999_999, 4_294_967_295)
   frame = frame_after("{right}{long_keys}", (each(50..56), 12), apps.of_long_tune(40, bar))

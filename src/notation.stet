@@ -1,5 +1,4 @@
-// Finds the melody in what one instrument of a note list plays, which is written as chords and
-// ties.
+// Finds the melody in the chords and ties that a note list has for one instrument.
 import ./part { Bar, Note, Part, Sound }
 import ./pitch { Pitch }
 
