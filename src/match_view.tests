@@ -198,6 +198,21 @@ test "a long match opens with its slip in view, and scrolls from there" {
   expect screen_after("{opened}{left}\r\r", state: state) == screen_after(opened, state: state)
 }
 
+test "any passage that's opened is unscrolled, but a key that opens none keeps the scroll" {
+  state = apps.of_long_tune(cues: 2, wrong_at: [16])
+  opened = "{long_keys[..19]}\r"
+  (before, key, is_kept) = each(
+    ("", "n", false),
+    ("", "p", false),
+    ("", down, false),
+    (down, up, false),
+    ("", up, true),
+    (down, down, true),
+  )
+  expect screen_after("{opened}{before}{left}{key}", state: state)
+    .contains(if is_kept { "◀ 2 more" } else { "◀ 3 more" })
+}
+
 test "slips that are out of view are marked at the sides" {
   expect screen_after("{right}{long_keys}\r{right}", state: apps.of_long_tune())
     .contains("│ ◀ 4 more × ×× 22 more ▶ │")
