@@ -26,12 +26,6 @@ pub type App {
   // The passages of the opened cue, and which of them is shown. It's empty if no cue is open.
   pub readonly places: Frozen<List<Match>> = Frozen.of([]),
   pub readonly place: Size = 0,
-  // How many of the opened match's notes have been scrolled off to the left. It's none until
-  // the composer scrolls.
-  pub scroll: Size? = none,
-  // The list's first row in view, to go back to once it's no longer hidden.
-  pub top_row: Size = 0,
-  pub was_hidden: Bool = false,
 }
   // The matches are the ranking of what's tapped now.
   claim if query_for(@tapping, @forgiveness) is some(wanted) {
@@ -161,7 +155,7 @@ pub fn App.open(edit self, row: Size) {
   wanted = @query() else return
   found = @match_in(row) else return
   @places = Frozen.of(@library.places(wanted, found.cue))
-  (@selected, @place, @scroll) = (row, 0, none)
+  (@selected, @place) = (row, 0)
 }
 
 pub fn App.opened(self) -> Match? { @places.get(@place) }
@@ -169,7 +163,7 @@ pub fn App.opened(self) -> Match? { @places.get(@place) }
 // Goes so many passages on in the opened cue, and round to the first after the last.
 pub fn App.move_place(edit self, steps: Int) {
   if @places.is_empty() { return }
-  (@place, @scroll) = ((@place + steps).floor_mod(@places.size), none)
+  @place = (@place + steps).floor_mod(@places.size)
 }
 
 pub fn App.close(edit self) { @places = Frozen.of([]) }

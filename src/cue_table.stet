@@ -2,16 +2,21 @@
 import extra/term_ui as ui
 import extra/tui { Style }
 import ./app { App }
+import ./bookmark { Bookmark }
 import ./marks
 import ./query
 import ./search { Match }
 
 // `width` is that of the whole screen.
-pub fn show(edit state: App, width: Size) {
-  if state.query() is none { cue_list(edit state) } else { match_list(edit state, width) }
+pub fn show(edit state: App, edit bookmark: Bookmark, width: Size) {
+  if state.query() is none {
+    cue_list(edit state, edit bookmark)
+  } else {
+    match_list(edit state, edit bookmark, width)
+  }
 }
 
-fn cue_list(edit state: App) {
+fn cue_list(edit state: App, edit bookmark: Bookmark) {
   columns = [ui.TableColumn { title: "Cue" }, ui.TableColumn { title: "Instruments" }]
   state.select(ui.table_list("cues", columns, state.rows.size, state.selected, (row, column) => {
     cue = state.rows[row].cue
@@ -19,10 +24,10 @@ fn cue_list(edit state: App) {
     ui.label(state.library.cues[cue].parts.map(each => each.instrument).join(", "))
   }))
 
-  keep_place(edit state, "cues")
+  bookmark.keep_place("cues")
 }
 
-fn match_list(edit state: App, width: Size) {
+fn match_list(edit state: App, edit bookmark: Bookmark, width: Size) {
   if state.matches.is_empty() {
     advice = if state.forgiveness is :plenty { "" } else { ", or press → to forgive more" }
     ui.text("No cue fits. Take a note back{advice}.")
@@ -37,7 +42,7 @@ fn match_list(edit state: App, width: Size) {
     match_cell(state, state.matches[state.rows[row].rank], Field.all[column])
   }))
 
-  keep_place(edit state, "matches")
+  bookmark.keep_place("matches")
 }
 
 fn match_cell(state: App, found: Match, field: Field) {
@@ -63,15 +68,6 @@ fn title_cell(state: App, cue: Size, style: Style) {
   ui.component("pinned title", () => ui.with_size(height: :fixed(1), (room, _) => {
     ui.label(if room > "* ".size { "* {title}" } else { "*" }, style)
   }))
-}
-
-// A list forgets how far it was scrolled while the terminal is too small to draw it.
-fn keep_place(edit state: App, list: Str) {
-  if state.was_hidden {
-    ui.scroll_to(list, state.top_row)
-  } else {
-    state.top_row = ui.visible_items(list).0
-  }
 }
 
 table Field  | title: Str {

@@ -2,6 +2,7 @@
 import extra/term_ui as ui
 import extra/tui { Style }
 import ./app { App }
+import ./bookmark { Bookmark }
 import ./cue_table
 import ./ellipsis
 import ./marks
@@ -11,10 +12,10 @@ import ./styles { bold, dim }
 
 const list_keys = "↑↓ choose  Enter open  Space pin  ←→ forgive  Backspace undo  Esc clear  q quit"
 
-pub fn show(edit state: App, width: Size) {
+pub fn show(edit state: App, edit bookmark: Bookmark, width: Size) {
   melody_view.show(state.tapping)
   ui.panel(list_title(state), height: :fill, padding: (1, 0), () => {
-    cue_table.show(edit state, width)
+    cue_table.show(edit state, edit bookmark, width)
     ui.row(() => {
       ui.with_size(height: :fixed(1), (room, _) => forgiveness_label(state.forgiveness, room))
       ui.styled_text(marks.legend(), wraps: false)

@@ -10,7 +10,7 @@ test "the list's screen has the chosen cue's whole title" {
   (intro, repeat) = ("MUS_Ch03_Forest_Battle_Intro", "MUS_Ch03_Forest_Battle_Loop")
   files = [intro, repeat].map(title => "{title}.notes")
   problems: List<Text> = List.filled(each(0, 1), "a.mid: it's damaged")
-  var window = Window { state: apps.of_files(files.map(file => (file[..], dawn)), problems) }
+  var window = Window.new(apps.of_files(files.map(file => (file[..], dawn)), problems))
   size = each((80, 24), (50, 12))
   first = window.after("cdefg", size)
   expect first.text().contains(intro) and not first.text().contains(repeat)
@@ -66,11 +66,11 @@ test "any chosen title is shown whole, or else loses only its middle" (
   rows: Rows,
 ) {
   titles = [first] + others.first_items(5)
-  var window = Window { state: apps.of_titles(titles.map(title => title.text())) }
+  var window = Window.new(apps.of_titles(titles.map(title => title.text())))
   frame = window.after("{each("", "cd")}{keys_of(keys)}", (width, 11 + rows))
-  if window.state.opened() is not none { return }
-  chosen = window.state.rows.get(window.state.selected) else return
-  title = titles.first_where(each => each.text() == window.state.library.cues[chosen.cue].title)
+  if window.state.app.opened() is not none { return }
+  chosen = window.state.app.rows.get(window.state.app.selected) else return
+  title = titles.first_where(each => each.text() == window.state.app.library.cues[chosen.cue].title)
     else panic("it's one of the titles")
 
   shown = frame.text().lines()[frame.rows - 3].trim_end()

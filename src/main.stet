@@ -25,9 +25,10 @@ Options is cli.Cli { paths as "PATH" }
 const time_to_stop = 5s
 
 // Takes over the terminal, runs the view until it ends, and then puts the terminal back.
-fn run_on_screen(edit app: App) -> ui.Ending {
+fn run_on_screen(take app: App) -> ui.Ending {
+  var state = view.State.new(app)
   (ending, received) = terminal.full_screen(time_to_stop, screen => with ScreenIo = screen.io() {
-    ui.run(edit app, (edit draft, edit provider) => with ui.View = edit provider {
+    ui.run(edit state, (edit draft, edit provider) => with ui.View = edit provider {
       view.show(edit draft)
     })
   })
@@ -45,8 +46,8 @@ fn main() -> u8 {
   for problem in loaded.problems { Log.line("find-that-tune: {system.unquoted_line(problem)}") }
   if loaded.cues.is_empty() { return io.report(1, "find-that-tune: no cue was loaded") }
 
-  var app = App.new(Library.new(loaded.cues), loaded.problems)
-  ending = run_on_screen(edit app) catch e {
+  app = App.new(Library.new(loaded.cues), loaded.problems)
+  ending = run_on_screen(app) catch e {
     return io.report(1, "find-that-tune: can't use the terminal: {e}")
   }
 

@@ -25,7 +25,11 @@ const shortest_name = 12
 const rows_above = 1
 const rows_below = 4
 
-pub fn show(edit state: App, found: Match) {
+// How many of the opened match's notes have been scrolled off to the left. It's none until the
+// composer scrolls, and again once they leave that passage.
+pub type Scroll = Size?
+
+pub fn show(edit state: App, edit scroll: Scroll, found: Match) {
   library = copy state.library
   music = library.cues[found.cue]
   place = state.passage(found)
@@ -39,19 +43,35 @@ pub fn show(edit state: App, found: Match) {
       })
     })
 
-    ui.with_size((width, _) => scrolling_chart(edit state, found, width))
+    ui.with_size((width, _) => scrolling_chart(state, edit scroll, found, width))
     ui.row(() => {
       ui.label("━━ the cue  ", style: cue_style)
       ui.styled_text(marks.legend(), wraps: false)
     })
   })
 
-  if ui.is_pressed(:up) and state.selected > 0 { state.open(state.selected - 1) }
-  if ui.is_pressed(:down) { state.open(state.selected + 1) }
-  if ui.is_pressed(:char('n')) { state.move_place(1) }
-  if ui.is_pressed(:char('p')) { state.move_place(-1) }
-  if ui.is_pressed(:escape) or ui.is_pressed(:enter) { state.close() }
+  if ui.is_pressed(:up) { open_row(edit state, edit scroll, state.selected - 1) }
+  if ui.is_pressed(:down) { open_row(edit state, edit scroll, state.selected + 1) }
+  if ui.is_pressed(:char('n')) { move_place(edit state, edit scroll, 1) }
+  if ui.is_pressed(:char('p')) { move_place(edit state, edit scroll, -1) }
+  if ui.is_pressed(:escape) or ui.is_pressed(:enter) {
+    state.close()
+    scroll = none
+  }
+
   ui.label("Esc back  ↑↓ other cues  n p other passages  ←→ scroll  q quit", style: dim)
+}
+
+// Beyond either end of the list, the match stays as it is.
+fn open_row(edit state: App, edit scroll: Scroll, row: Int) {
+  if row < 0 or row >= state.rows.size { return }
+  state.open(row)
+  scroll = none
+}
+
+fn move_place(edit state: App, edit scroll: Scroll, steps: Int) {
+  state.move_place(steps)
+  scroll = none
 }
 
 // The bars and the key are never cut off. The instrument's name gives way first, down to a few
@@ -67,7 +87,7 @@ fn heading(place: Passage, width: Size) {
   })
 }
 
-fn scrolling_chart(edit state: App, found: Match, width: Size) {
+fn scrolling_chart(state: App, edit scroll: Scroll, found: Match, width: Size) {
   place = state.passage(found)
   played = state.library.cues[found.cue].parts[found.part]
   needed = width_needed(chart.slots(place, played, state.tapping, context_notes))
@@ -75,9 +95,9 @@ fn scrolling_chart(edit state: App, found: Match, width: Size) {
   context = ((room - place.columns.size) / 2).clamp(0, context_notes)
   slots = chart.slots(place, played, state.tapping, context)
 
-  window = chart.window(slots, room, state.scroll)
-  if window.first > 0 and ui.is_pressed(:left) { state.scroll = window.first - 1 }
-  if window.end < slots.size and ui.is_pressed(:right) { state.scroll = window.first + 1 }
+  window = chart.window(slots, room, scroll)
+  if window.first > 0 and ui.is_pressed(:left) { scroll = window.first - 1 }
+  if window.end < slots.size and ui.is_pressed(:right) { scroll = window.first + 1 }
   ui.canvas((edit frame) => draw_chart(edit frame, slots, window))
 }
 

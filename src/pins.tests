@@ -32,7 +32,7 @@ test "opened matches follow the list's new order, and Space does nothing in one"
 }
 
 test "pinned cues keep their usual order, and Space takes a pin off" {
-  var window = Window { state: apps.demo() }
+  var window = Window.new(apps.demo())
   both = window.after("{pin_title_screen}{up} ", (120, 24))
   expect titles(both)[..3] == ["* Mira's Theme", "* Title Screen", "Farewell at the Pier"]
   one = window.after("{home} ", (120, 24))
@@ -41,7 +41,7 @@ test "pinned cues keep their usual order, and Space takes a pin off" {
 }
 
 test "a pin from before the first tap lasts through a melody, Tab and Escape" {
-  var window = Window { state: apps.demo() }
+  var window = Window.new(apps.demo())
   frame = window.after("{end}{up} ", (80, 24))
   expect titles(frame)[0] == "* Title Screen" and titles(frame).size == 12
   expect chosen_title(frame) == "Victory Fanfare"
@@ -56,7 +56,7 @@ test "Space pins among ups and downs too" {
 }
 
 test "the last cue stays chosen when it's pinned, and the chosen row is always in view" {
-  var window = Window { state: apps.demo() }
+  var window = Window.new(apps.demo())
   pinned = window.after("{end} ", (50, 12))
   expect titles(pinned)[0] == "* Victory Fanfare" and chosen_title(pinned) == "* Victory Fanfare"
   expect chosen_title(window.after(" ", (50, 12))) == "A Mother's Lullaby"
@@ -70,9 +70,9 @@ const trees = [
 ]
 
 test "a pinned cue keeps its slips, isn't listed while it doesn't fit, and comes back pinned" {
-  var window = Window { state: apps.of_texts(trees) }
+  var window = Window.new(apps.of_texts(trees))
   expect titles(window.after("cdefga{end} ", (80, 24))) == ["* Cedar", "Ash", "Birch"]
-  expect screen_after("", state: window.state)
+  expect screen_after("", state: window.state.app)
     .contains("│ * Cedar 2 slips ●×●●●× Horn 1 same key │")
   empty = window.after(left, (80, 24)).text()
   expect empty.contains("No cue fits") and window.after(" ", (80, 24)).text() == empty
@@ -128,16 +128,16 @@ test "the highlighted row is the chosen cue's, and opens it, after any keys and 
   width: Width,
   rows: Rows,
 ) {
-  var window = Window { state: apps.of_long_tune(cues: 60) }
+  var window = Window.new(apps.of_long_tune(cues: 60))
   size = (width, 11 + rows)
   _ = window.after(each("", "cd"), size)
   for keys in moves.first_items(5) {
     frame = window.after("{keys_of(keys)} ", size)
-    if window.state.opened() is not none { continue }
-    chosen = window.state.rows.get(window.state.selected) else continue
-    star = if window.state.pins.has(chosen.cue) { "* " } else { "" }
+    if window.state.app.opened() is not none { continue }
+    chosen = window.state.app.rows.get(window.state.app.selected) else continue
+    star = if window.state.app.pins.has(chosen.cue) { "* " } else { "" }
     expect ui.highlighted_text(frame).starts_with("{star}Z{chosen.cue} ")
-    if not window.state.matches.is_empty() {
+    if not window.state.app.matches.is_empty() {
       expect window.after("\r", size).text().starts_with("╭ Z{chosen.cue} (match ")
       _ = window.after("\r", size)
     }

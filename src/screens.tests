@@ -10,7 +10,9 @@ pub type Width = Int where 50 <= it <= 140
 pub type Rows = Int where 1 <= it <= 40
 
 // A terminal that can be resized between keys.
-pub data Window { session: ui.Session = ui.Session.new((80, 24)), state: App }
+pub data Window { session: ui.Session = ui.Session.new((80, 24)), state: view.State }
+
+pub fn Window.new(take state: App) -> Window { Window { state: view.State.new(state) } }
 
 pub fn Window.after(edit self, keys: Str, size: (Int, Int)) -> Frame {
   @session.resize(size)
@@ -23,7 +25,7 @@ pub fn frame_after(
   size: (Int, Int) = (80, 24),
   take state: App = apps.three_cues(),
 ) -> Frame {
-  var window = Window { state }
+  var window = Window.new(state)
   window.after(keys, size)
 }
 

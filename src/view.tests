@@ -13,7 +13,7 @@ test "no keys make it panic, on a screen of any size" (choices: List<u8>, column
 }
 
 test "a terminal that's too small says so, and takes no notes until it's enlarged" {
-  var window = Window { state: apps.demo() }
+  var window = Window.new(apps.demo())
   _ = window.after("cdefg", (80, 24))
   small = each((49, 24), (80, 11))
   expect window.after("", small).text().trim() == "Needs 50 by 12"
@@ -23,7 +23,7 @@ test "a terminal that's too small says so, and takes no notes until it's enlarge
 }
 
 test "q and Ctrl-C still quit on a terminal that's too small" {
-  var window = Window { state: apps.three_cues() }
+  var window = Window.new(apps.three_cues())
   _ = window.after(each("", "{theme}\r"), (80, 24))
   _ = window.after(each("q", ctrl_c), (each(1, 49), each(1, 24)))
   expect window.session.has_quit()
@@ -51,7 +51,7 @@ test "enlarging the terminal brings the screen back as it was, whatever was pres
   columns: Columns,
   rows: Rows,
 ) {
-  var window = Window { state: apps.of_long_tune(cues: 60) }
+  var window = Window.new(apps.of_long_tune(cues: 60))
   frame = window.after("{each("", "cd")}{keys_of(before)}", (80, 24))
   small = if columns < 50 { (columns, rows) } else { (columns, 1 + rows % 11) }
   _ = window.after("", small)
@@ -62,7 +62,7 @@ test "enlarging the terminal brings the screen back as it was, whatever was pres
 }
 
 test "a list that was scrolled is in the same place when the terminal is enlarged" {
-  var window = Window { state: apps.of_long_tune(cues: 60) }
+  var window = Window.new(apps.of_long_tune(cues: 60))
   keys = each("{down}{page_down}{up}", "{down.repeat(40)}{up.repeat(5)}", wheel_down.repeat(9))
   frame = window.after("{each("", "cd")}{keys}", (80, 24))
   _ = window.after("", each((1, 1), (49, 40), (80, 11)))
@@ -70,7 +70,7 @@ test "a list that was scrolled is in the same place when the terminal is enlarge
 }
 
 test "the chosen cue is in view when the terminal is enlarged to less than it was" {
-  var window = Window { state: apps.of_long_tune(cues: 60) }
+  var window = Window.new(apps.of_long_tune(cues: 60))
   _ = window.after("cd{down.repeat(40)}", (80, 24))
   _ = window.after("", (80, 11))
   expect ui.highlighted_text(window.after("", (80, 12))).contains("Z40 ")
