@@ -19,6 +19,11 @@ pub proof fn keys_never_change_the_list(original: App, moved: App, semitones: In
     listing.there_is_one_order(original.rows.value, moved.rows.value, moved.pins, moved.rows.size)
   }
 
+  // Moving the cues changes no other search either, even for a query that can't be tapped.
+  claim every wanted: Query {
+    moved.library.search(wanted) == original.library.search(wanted)
+  }
+
   // The search is given the same lines and the same query both times.
   prove moved.library.lines == original.library.lines and moved.query() == original.query()
 }

@@ -2,8 +2,7 @@
 import unicode
 import ./cue { Cue }
 import ./part { Part }
-import ./pitch { Pitch }
-import ./query { Forgiveness, Query }
+import ./query { Query }
 import ./search { Line, Lines, Match }
 
 // The cues are in order of their titles, and `lines` has each one's notes without their key.
@@ -78,28 +77,4 @@ spec fn has_same_intervals(original: Part, moved: Part) -> Bool {
       moved.notes[at].pitch.number() - original.notes[at].pitch.number()
         == moved.notes[0].pitch.number() - original.notes[0].pitch.number()
     }
-}
-
-pub proof fn moving_cues_changes_no_rank(original: Library, moved: Library, wanted: Query) {
-  require moved.cues.size == original.cues.size
-  require every at in 0..moved.cues.size { is_same_music(original.cues[at], moved.cues[at]) }
-  claim moved.search(wanted) == original.search(wanted)
-
-  // The search is given the same lines both times.
-  prove moved.lines == original.lines
-}
-
-pub proof fn moving_the_melody_changes_no_rank(
-  library: Library,
-  original: [Pitch],
-  moved: [Pitch],
-  semitones: Int,
-  forgiveness: Forgiveness,
-) {
-  require query.is_transposed(original, moved, semitones)
-  claim library.search(Query { melody: :pitches(query.heights(moved)), forgiveness })
-    == library.search(Query { melody: :pitches(query.heights(original)), forgiveness })
-
-  // The search is given the same heights both times.
-  query.heights_ignore_the_key(original, moved, semitones)
 }

@@ -84,6 +84,10 @@ pub spec fn has_one_more_tap(longer: Query, shorter: Query) -> Bool {
     }
 }
 
+// README.md's promise about tapping one more note rests on the claim in `App.tap`, which covers
+// only the note that a key adds: a natural, in the nearest octave. This adds that the new note may
+// have any pitch. So sharpening it, say, brings back no cue that had dropped out before it was
+// tapped.
 pub proof fn the_list_only_narrows(longer: Query, shorter: Query, cues: [Lines]) {
   require has_one_more_tap(longer, shorter)
   claim if search.rank(longer, cues) returns after {

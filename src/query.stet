@@ -21,11 +21,6 @@ pub spec fn is_transposed(original: [Pitch], moved: [Pitch], semitones: Int) -> 
     and every at in 0..original.size { moved[at].number() == original[at].number() + semitones }
 }
 
-pub proof fn heights_ignore_the_key(original: [Pitch], moved: [Pitch], semitones: Int) {
-  require is_transposed(original, moved, semitones)
-  claim heights(moved) == heights(original)
-}
-
 pub type Direction = up | down | same
 
 pub type Melody =
