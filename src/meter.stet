@@ -6,8 +6,16 @@ import ./part { Sound }
 // number of them, and so is a 32nd note.
 const steps_per_tick = 256
 
-// A run of bars with one signature. Its start and its bars' length are in steps.
-data Stretch { start: Int, first_bar: Int, bar_length: Int }
+// The latest step at which a note or a signature can be.
+const max_step = midi.max_tick * steps_per_tick
+
+// A note's bar is looked up as much as a 32nd note after its start, which is well short of this. No
+// bar is shorter than a step, so this bounds bar numbers too, and shows that neither overflows.
+const step_limit = 2 * max_step
+
+// A run of bars with one signature, which the file has at `written_at`. If that's a little late,
+// the stretch starts earlier, on a bar line. All but `first_bar` are in steps.
+data Stretch { start: Int, written_at: Int, first_bar: Int, bar_length: Int }
 
 // The stretches are in order, and of several that start together, all but the last are empty.
 pub type Meter { pub readonly ticks_per_quarter: TicksPerQuarter, stretches: List<Stretch> }
@@ -21,7 +29,7 @@ spec fn are_joined(stretches: [Stretch]) -> Bool {
     and stretches[0].start == 0
     and stretches[0].first_bar == 1
     and (every each in stretches {
-      each.bar_length > 0 and 1 <= each.first_bar <= each.start + 1 <= (1 << 56) + 1
+      each.bar_length > 0 and 1 <= each.first_bar <= each.start + 1 <= max_step + 1
     })
     and (every at in 1..stretches.size { follows(stretches[at - 1], stretches[at]) })
     and every later in 0..stretches.size {
@@ -52,7 +60,9 @@ spec fn can_end_at(stretch: Stretch, step: Int, ticks_per_quarter: Int) -> Bool 
 
 pub fn Meter.new(ticks_per_quarter: TicksPerQuarter, signatures: [Signature]) -> Meter {
   whole_note = 4 * ticks_per_quarter * steps_per_tick
-  var stretches: List<Stretch> = [Stretch { start: 0, first_bar: 1, bar_length: whole_note }]
+  var stretches: List<Stretch> = [
+    Stretch { start: 0, written_at: 0, first_bar: 1, bar_length: whole_note },
+  ]
   in_order = signatures.sorted_by(each => each.tick)
   for at, signature in in_order {
     invariant are_joined(stretches)
@@ -60,10 +70,11 @@ pub fn Meter.new(ticks_per_quarter: TicksPerQuarter, signatures: [Signature]) ->
       or stretches[stretches.size - 1].start <= in_order[at].tick * steps_per_tick
 
     before = stretches[stretches.size - 1]
-    previous = if at == 0 { 0 } else { in_order[at - 1].tick }
-    start = before.end_for(signature.tick, previous, ticks_per_quarter)
+    written_at = signature.tick * steps_per_tick
+    start = before.end_for(written_at, ticks_per_quarter)
     stretches.push(Stretch {
       start,
+      written_at,
       first_bar: before.first_bar + (start - before.start).ceil_div(before.bar_length),
       bar_length: signature.beats * (whole_note >> signature.halvings),
     })
@@ -72,26 +83,31 @@ pub fn Meter.new(ticks_per_quarter: TicksPerQuarter, signatures: [Signature]) ->
   Meter { ticks_per_quarter, stretches }
 }
 
-// Returns the step from which a signature at `tick` takes over. That's a bar line, if it's less
-// than a 32nd note after one. `previous` is the tick of the signature that began this stretch.
-fn Stretch.end_for(self, tick: Tick, previous: Tick, ticks_per_quarter: TicksPerQuarter) -> Int {
-  proved require 0 <= @start <= tick * steps_per_tick and @bar_length > 0
-  claim @start <= result <= tick * steps_per_tick
+// Returns where this stretch ends, if the next signature is written at `step`. That's the bar line
+// before it, if it's less than a 32nd note late.
+fn Stretch.end_for(self, step: Int, ticks_per_quarter: TicksPerQuarter) -> Int {
+  proved require 0 <= @start <= step and @bar_length > 0
+  claim @start <= result <= step
   claim can_end_at(self, result, ticks_per_quarter)
 
-  step = tick * steps_per_tick
   line = step - (step - @start) % @bar_length
   leeway = thirty_second(ticks_per_quarter)
 
-  // A late signature with tiny bars puts lines before its own tick. Those mustn't keep the next
-  // signature from coming to the same line as it did, and winning.
-  if line <= previous * steps_per_tick and step - @start < leeway { return @start }
+  // Of two signatures that are late for one line, the later wins, however short the first's bars
+  // are. Say that a 32nd note is 60 ticks, and there's a 1/128 at tick 50 and a 4/4 at tick 55. The
+  // 1/128 is moved back to tick 0, which puts lines at 15, 30 and 45, before it was even written.
+  // The 4/4 passes over those, and takes effect from 0:
+  //
+  //     tick  0    15   30   45  50     55
+  //           |    |    |    |   1/128  4/4
+  if line <= @written_at and step - @start < leeway { return @start }
+
   if step - line < leeway { line } else { step }
 }
 
 // A note that starts less than a 32nd note before a bar line starts on it.
 pub fn Meter.first_bar(self, start: Tick) -> Int {
-  claim 1 <= result <= 1 << 57
+  claim 1 <= result <= step_limit
 
   @bar_at(start * steps_per_tick + thirty_second(@ticks_per_quarter) - 1)
 }
@@ -99,7 +115,7 @@ pub fn Meter.first_bar(self, start: Tick) -> Int {
 // A note that ends less than a 32nd note after a bar line ends on it, but it always sounds in the
 // bar where it starts.
 pub fn Meter.sound(self, start: Tick, end: Tick) -> Sound {
-  claim result.first_bar == @first_bar(start) and result.first_bar <= result.last_bar <= 1 << 57
+  claim result.first_bar == @first_bar(start) and result.first_bar <= result.last_bar <= step_limit
 
   first_bar = @first_bar(start)
   last_step = end * steps_per_tick - thirty_second(@ticks_per_quarter)
@@ -109,6 +125,14 @@ pub fn Meter.sound(self, start: Tick, end: Tick) -> Sound {
   }
 }
 
+pub fn is_under_thirty_second(ticks: Int, ticks_per_quarter: TicksPerQuarter) -> Bool {
+  proved require -midi.max_tick <= ticks <= midi.max_tick
+
+  ticks * steps_per_tick < thirty_second(ticks_per_quarter)
+}
+
+// Returns a 32nd note's length in steps. The spec functions here and in performance.stet have their
+// own `8 *`, so that a slip in this one can't change them too.
 fn thirty_second(ticks_per_quarter: TicksPerQuarter) -> Int {
   ticks_per_quarter * steps_per_tick / 8
 }
@@ -119,7 +143,7 @@ pub proof fn Meter.bars_never_go_back(self, earlier: Tick, later: Tick) {
 }
 
 fn Meter.bar_at(self, step: Int) -> Int {
-  proved require 0 <= step < 1 << 57
+  proved require 0 <= step < step_limit
   claim 1 <= result <= step + 1
 
   stretch = @stretches[@stretches.partition_point(each => each.start <= step) - 1]

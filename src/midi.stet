@@ -11,8 +11,11 @@ pub table Problem | message: Str {
   timed_in_frames | "it's timed in frames, so export it in bars and beats"
 }
 
-// A time from the start of the file. It takes megabytes of the longest waits to go beyond these.
-pub type Tick = Int where 0 <= it <= 1 << 48
+// It takes megabytes of the longest waits to go beyond this.
+pub const max_tick = 1 << 48
+
+// A time from the start of the file.
+pub type Tick = Int where 0 <= it <= max_tick
 
 pub type TicksPerQuarter = Int where 1 <= it <= 0x7fff
 

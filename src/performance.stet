@@ -1,5 +1,5 @@
 // Finds the melody in what one instrument of a MIDI file plays, which may have been played by hand.
-import ./meter { Meter }
+import ./meter { Meter, is_under_thirty_second }
 import ./midi { Played, Tick, TicksPerQuarter }
 import ./part { Note, Part }
 import ./pitch
@@ -51,8 +51,8 @@ fn chords_of(notes: [Played], ticks_per_quarter: TicksPerQuarter) -> List<Span> 
     invariant span.divides(chords, at)
     invariant every chord in chords { is_chord(notes[..at], chord, ticks_per_quarter) }
 
-    if at > 0
-        and 8 * (note.start - notes[chords[chords.size - 1].start].start) < ticks_per_quarter {
+    if chords.last() is some(chord)
+        and is_under_thirty_second(note.start - notes[chord.start].start, ticks_per_quarter) {
       chords[chords.size - 1].end += 1
     } else {
       chords.push(Span { start: at, end: at + 1 })
