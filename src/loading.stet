@@ -89,7 +89,7 @@ fn Loading.add_file(edit self, path: Path, format: Format) {
 }
 
 // Every problem is reported here, so no source has two.
-fn Loading.report(edit self, source: Source, problem: Str) {
+fn Loading.report(edit self, source: Source, take problem: Text) {
   if @done.add(source) { @problems.push(problem) }
 }
 
