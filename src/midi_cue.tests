@@ -59,6 +59,12 @@ test "a match doesn't jump between channels" {
   expect row(band, forgive_more: -1) == "not listed"
 }
 
+test "a change of program doesn't make a new instrument" {
+  to_tuba = midi_files.Event { tick: 1440, bytes: [0xc0, 58] }
+  flute = file([track(named("Flute") + [to_tuba] + run(scale))])
+  expect instruments(flute) == ["Flute"] and row(flute) == "●●●●● bars 1-2"
+}
+
 test "a match doesn't jump between tracks, even if they have one name" {
   horns = file([track(named("Horn") + run("C4 D4 E4")), track(named("horn") + run("F4 G4", 1440))])
   expect instruments(horns) == ["Horn", "horn (2)"]
