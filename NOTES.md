@@ -18,72 +18,73 @@ None.
 10. The same music gives the same matches, marks and bars, whatever its MIDI file's ticks per quarter
     note, and whatever the order of the notes that start at one tick.
 11. No one file, however large or damaged, crashes or hangs the program, or keeps other cues from
-    loading.
+    loading. Waiting for a pipe that I named isn't a hang.
 12. Pinning never changes which cues are listed, or any cue's slips, marks, instrument, bar or key.
 13. A pin stays on the very cue that I put it on, and a row always opens its own cue.
 14. In a folder, every link, note list and MIDI file that isn't hidden is either loaded or reported.
 
 ## Other rules
-- A file that ends in `.mid` or `.midi`, in any case, is read as MIDI, by README.md's rules. Any other
-  that's named on the command line is a note list, in README.md's format. MusicXML isn't read.
-- "A few" slips are paced as README.md says. If the allowance simply grew with the melody's length,
-  a new note could bring a cue back.
-- The change of key is the interval from the tapped melody to the passage. Ups and downs have no
-  key, so they show the note that the passage starts on.
-- Only a chord's top note is searched, and in MIDI not even that if it's under a held note.
-- The list has one row for each cue. Pins aside, cues with as many slips are in order of title,
-  ignoring case. An accented letter comes after z if it's one character. If its accent is a separate
-  character, it sorts with its plain letter. Runs of the digits 0 to 9 are compared by their value,
-  and "Cue 02" comes just before "Cue 2".
-- Changing the melody or the forgiveness chooses the top row, even if a pin has put it above a better
-  match.
+These are the ones that neither SPEC.md nor README.md gives.
+
+**Tapping**
+- Ups and downs count as changed, so that Tab keeps them, once one has been tapped or taken back and
+  while any are left. Esc clears both melodies.
+- Pasted text taps nothing, and Ctrl-H isn't Backspace.
+
+**Matching**
 - Every slip counts the same, and each note of an ornament is a slip of its own.
 - Pitches are compared with their octaves, so one note in another octave is a wrong note. Spelling
   doesn't matter: F#4 is Gb4, in a tie too.
-- A bar is silent only if the instrument sounds nothing in it, not even a chord's lower note.
-- The dim notes that the chart draws around a passage may be from the phrases on either side.
 - An up, a down or a same is measured from the last note that fitted, over any ornaments. After a
   wrong or missing tap, it's measured from the cue's note just before.
-- In ups and downs, each wrong direction is a slip, even if one wrong note caused two.
-- A cue's passages are shown with the fewest slips first. One is left out only if it shares a note
-  with a shown one that has no more slips. A wrong note at either end counts as one of its notes.
-  So two quotes that share a note show as one passage.
+- A cue's passages are shown with the fewest slips first. Where two overlap, a wrong note at either
+  end counts as one of a passage's notes.
+
+**The list**
+- Changing the melody or the forgiveness chooses the top row, even if a pin has put it above a better
+  match.
+- Only the digits 0 to 9 make a number in a title, and "Cue 02" comes just before "Cue 2".
+- The list names a change of key without its whole octaves.
+- The title below the list has no star. Its row is there before the first tap too, and is blank
+  while no cue fits. A title that itself begins with `* ` looks pinned in the list.
+
+**An opened match**
+- The dim notes that the chart draws around a passage may be from the phrases on either side.
+- A match that's wider than the screen opens scrolled toward its last slip. The marks of any slips
+  that are out of view are beside "◀ 4 more" or "4 more ▶".
+
+**When there's little room**
 - A row that's too narrow for all of its marks cuts its longest stretches of `●` short with `…`. If
   that isn't enough, it shows just the slips.
-- A match that's wider than the screen opens scrolled toward its last slip, but never past its first.
-  The marks of any slips that are out of view are beside "◀ 4 more" or "4 more ▶".
-- While the terminal is too small, only q and Ctrl-C work, and not the mouse or Ctrl-Z.
-- A long bar number is never cut short. It widens the chart's columns, and in a narrow list it takes
-  room from the title and the instrument sooner than from the slips.
-- The title below the list has no star. Its row is there before the first tap too, and is blank
-  while no cue fits.
-- An opened match's path has only the room that the passage's number and slips leave, which may be
-  none on a narrow screen.
+- A bar number and a pin's star are never cut short. A long bar number widens the chart's columns,
+  and in the list it takes room from the title and the instrument sooner than from the slips. A star
+  takes its room from the title alone, even if none of the title is then left.
 - Where the level of forgiveness doesn't fit beside the legend, it's "Forgiving none", "Forgiving a
   few" or "Forgiving four", and then just "None", "A few" or "Four".
-- A pin's star shows however narrow the list is. It takes its room from the title alone, even if none
-  of the title is then left.
-- The list names a change of key without its whole octaves, and an opened match has them if
-  there's room. There, an instrument's name is cut short sooner than the bars or the key.
-- Switching to ups and downs starts from the shape of the pitches as they are now. But once an up or
-  a down has been tapped or taken back, those that are left are kept. Esc clears both melodies.
-- In an instrument's name, ß is the same as SS, and an accented letter is the same however it's
-  encoded. But "Flöte" and "Flote" are two instruments.
-- A file that can't be read, or has a mistake such as a tie that leads nowhere or no notes at all,
-  is left out whole. The screen shows how many there are and the first, standard error has them
-  all, and the exit code is 1. If no cue is left, the screen doesn't open, and the last line is
-  "no cue was loaded".
-- In a folder, hidden files, folders and links are passed over. So is a pipe or a device, whatever
-  it's called.
-- A link in a folder is reported unless that very link is named, as `Shared` or `Shared/`. Naming its
-  target, or a path through it such as `Shared/Dusk.notes`, isn't enough.
+- An opened match names its key's octaves only if there's room, and cuts an instrument's name short
+  sooner than the bars or the key. Its path has only the room that the passage's number and slips
+  leave, which may be none.
+- While the terminal is too small, q and Ctrl-C quit, but the mouse and Ctrl-Z do nothing.
+
+**Loading**
 - A file is one cue, however many names or links lead to it. A copy is another cue. A link that has
   several names is one link, too.
-- If a MIDI chord's top note is doubled by one that's just as long, the earlier is the melody. A
-  melody note's bar is counted from its own start, and not from its chord's.
+- A file with a mistake is reported once. One that can't be read, or a note list that isn't UTF-8, is
+  reported once for each way that its name is spelled.
+- A link in a folder is reported unless that very link is named, as `Shared` or `Shared/`. Naming its
+  target, or a path through it such as `Shared/Dusk.notes`, isn't enough.
+- If no cue is left, the screen doesn't open, and the last line is "no cue was loaded".
+- In a note list, a tie that leads nowhere is a mistake, and so is `@` beyond bar 4,294,967,295. Any
+  line that begins with `#` is a comment, even `#1 Horn: C4`.
+- In an instrument's name, ß is the same as SS, and an accented letter is the same however it's
+  encoded. But "Flöte" and "Flote" are two instruments.
+
+**MIDI**
+- If a chord's top note is doubled by one that's just as long, the earlier is the melody. A melody
+  note's bar is counted from its own start, and not from its chord's.
 - A release counts even if "all notes off" has ended the note that it was meant for, so it can end a
   later note of that pitch. A controller's value doesn't matter, and 124 to 127 end no notes.
-- A MIDI note of no length is still a note. It's under a higher one only if that ends after it starts.
+- Any note of no length is still a note. It's under a higher one only if that ends after it starts.
 - If several bar lines are less than a 32nd note away, a note starts on the last and ends on the first.
   A signature takes effect from the last that isn't after it. But the lines that a late signature
   puts before its own tick don't keep another from coming to the same line as it did.
@@ -93,5 +94,4 @@ None.
   several tracks in format 0, and padding after a track's end marker or the last chunk. Padding is
   spaces and control characters, such as zeros.
 - More tracks than the header counts, a track with no end marker or with events after it, and a time
-  signature with no beats are damage. So is a melody note after bar 4,294,967,295, as with `@` in a
-  note list, since a narrow screen would cut its number short.
+  signature with no beats are damage.
